@@ -1,0 +1,20 @@
+# Notes
+
+## Open questions about the spec
+- **May a judge score the same routine twice?** The spec doesn't say. The model allows it, so each
+  row counts as a score with its own noise. It may be a row that was entered twice, so the report
+  names the first such line.
+- **What if the scores have no noise at all?** Then the likelihood grows without limit as the noise
+  variance goes to zero, and strictly has no maximum. The report gives the limit of the fit, with the
+  noise as a boundary estimate, and says so.
+- **What if two different splits fit equally well?** That happens in tiny, symmetric files. The
+  report gives one, and warns of the other.
+
+## Rules that must always hold
+1. The variances that I'm shown are the ones with the highest restricted likelihood.
+2. No variance is ever negative.
+3. A variance at zero is plainly called a boundary estimate, and no other is.
+4. If the assignments can't separate routines, judges and noise, I'm refused and told why. If they
+   can, I'm not refused for my assignments.
+5. A fit that hasn't converged is never shown as an answer.
+6. Every score in my file is counted, or I'm told which line is wrong.
