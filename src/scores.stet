@@ -1,0 +1,76 @@
+// Reads a file of judges, routines and scores.
+import csv
+import unicode
+
+// The range keeps every variance, which is in squared units, well inside what a float can hold.
+pub type Points = F64 where it == 0.0 or 1e-100 <= it.abs() <= 1e100
+
+// Who scored what. Judges and routines are each numbered from 0, as they first appear.
+pub data Assignment { judge: Size, routine: Size }
+
+pub data Score { assignment: Assignment, points: Points, line: Size }
+
+pub data Meet { judge_count: Size, routine_count: Size, scores: List<Score> }
+
+pub table Problem | message: Str {
+  bad_header      | "the first row must name the columns judge, routine and score"
+  no_judge        | "the judge is blank"
+  no_routine      | "the routine is blank"
+  no_score        | "the score is blank. If none was given, leave the row out"
+  not_a_number    | "the score isn't a number"
+  out_of_range    | "the size of a score must be 0, or from 1e-100 to 1e100"
+}
+
+pub data BadLine { line: Size, problem: Problem }
+
+pub fn Meet.assignments(self) -> List<Assignment> { @scores.map(score => score.assignment) }
+
+pub fn parse(text: Str) -> Meet {
+  separator = csv.guess_separator(text)
+  var rows = csv.named_reader(text, separator)
+  rows.rename_columns(name => unicode.name_key(name))
+  judge_column = find_column(rows, "judge")
+  routine_column = find_column(rows, "routine")
+  score_column = find_column(rows, "score")
+
+  var judges = Map<Text, Size>(), routines = Map<Text, Size>(), scores = List<Score>()
+  while rows.next() {
+    // A spreadsheet writes an empty row as a line of separators.
+    if rows.row.all(cell => cell.is_blank()) { continue }
+
+    line = rows.line
+    judge = number_of(edit judges, rows.row[judge_column])
+      else fail BadLine { line, problem: :no_judge }
+    routine = number_of(edit routines, rows.row[routine_column])
+      else fail BadLine { line, problem: :no_routine }
+    points = parse_points(rows.row[score_column], separator) catch problem {
+      fail BadLine { line, problem }
+    }
+
+    scores.push(Score { assignment: Assignment { judge, routine }, points, line })
+  }
+
+  Meet { judge_count: judges.size, routine_count: routines.size, scores }
+}
+
+fn find_column(rows: csv.Reader, name: Str) -> Size {
+  rows.names.find_where(heading => heading == name)
+    else fail BadLine { line: rows.line, problem: :bad_header }
+}
+
+// Gives a new name the next number. Returns none for a blank name.
+fn number_of(edit numbers: Map<Text, Size>, name: Str) -> Size? {
+  key = unicode.name_key(name)
+  if key.is_empty() { return none }
+  next = numbers.size
+  numbers.get_or_insert(key, next)
+}
+
+fn parse_points(cell: Str, separator: csv.Separator) -> Points {
+  written = unicode.trim(cell)
+  if written.is_empty() { fail Problem.no_score }
+
+  // Spreadsheets separate cells by semicolons in the countries that write a decimal comma.
+  number = if separator == ';' { written.replace(",", ".").to_float() } else { written.to_float() }
+  Points.of(number else fail Problem.not_a_number) else fail Problem.out_of_range
+}

@@ -1,0 +1,67 @@
+fn rows_of(text: Str) -> List<(Size, Size, F64)> {
+  parse(text).scores.map(score => (score.assignment.judge, score.assignment.routine, score.points))
+}
+
+test "columns are found by name, and others are ignored" {
+  expect rows_of("Score, Routine ,note,JUDGE\n9.5,vault,,Ann\n 8 ,beam,fell,Ann\n-1e1,vault,,Bo\n")
+    == [(0, 0, 9.5), (0, 1, 8.0), (1, 0, -10.0)]
+}
+
+test "case and the spaces around a name don't make a new judge or routine" {
+  meet = parse("judge,routine,score\nZoë,\"Li, vault\",1\n ZOË ,\"li, Vault\",2\n")
+  expect (meet.judge_count, meet.routine_count, meet.scores.size) == (1, 1, 2)
+}
+
+test "a spreadsheet's export is read" {
+  expect rows_of("\u{feff}judge;routine;score\r\nAnn;1;13,466\r\n;;\r\n\r\nBo;1;9.5")
+    == [(0, 0, 13.466), (1, 0, 9.5)]
+  expect rows_of("judge\troutine\tscore\nAnn\t1\t9\n") == [(0, 0, 9.0)]
+}
+
+test "a file needs its header" {
+  expect parse(each("", "Ann,vault,9\n", "judge,routine\nAnn,vault\n")) fails BadLine {
+    line: 1,
+    problem: :bad_header,
+  }
+}
+
+test "a bad row is refused with its line" {
+  start = "judge,routine,score\nAnn,vault,9\n\n"
+  expect parse("{start} ,vault,9") fails BadLine { line: 4, problem: :no_judge }
+  expect parse("{start}Bo,,9") fails BadLine { line: 4, problem: :no_routine }
+  expect parse("{start}Bo,vault, ") fails BadLine { line: 4, problem: :no_score }
+  expect parse("{start}Bo,vault,9,5") fails csv.ParseError { line: 4, kind: :wrong_cell_count }
+  expect parse("{start}Bo,vault,{each("nan", "inf", "1e999", "nine", "\"9,5\"")}") fails BadLine {
+    line: 4,
+    problem: :not_a_number,
+  }
+
+  expect parse("{start}Bo,vault,{each("2e100", "-1e-101")}") fails BadLine {
+    line: 4,
+    problem: :out_of_range,
+  }
+}
+
+type Name = Int where 0 <= it <= 3
+
+test "every row that's written is read back" (rows: List<(Name, Name, i16)>) {
+  var text = "judge,routine,score\n"
+  for (judge, routine, points) in rows { text.add("J{judge},R{routine},{points}\n") }
+
+  scores = parse(text).scores
+  expect scores.map(score => score.points) == rows.map(row => F64(row.2))
+  for i, score in scores {
+    for k, other in scores {
+      expect (score.assignment.judge == other.assignment.judge) == (rows[i].0 == rows[k].0)
+      expect (score.assignment.routine == other.assignment.routine) == (rows[i].1 == rows[k].1)
+    }
+  }
+}
+
+test "damaged input is read or refused, and never panics" (position: u16, new_byte: u8?) {
+  var input = copy "judge,routine,score\n\"A, B\",vault,9.5\r\nC,beam,-1e1\n".bytes
+  index = Int(position) % input.size
+  if new_byte is some(byte) { input[index] = byte } else { input.truncate(index) }
+  meet = parse(input.utf8_lossy()) catch _ { return }
+  expect meet.scores.all(score => score.assignment.judge < meet.judge_count)
+}
