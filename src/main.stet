@@ -6,6 +6,7 @@ import csv
 import io
 import system
 import ./scores { Meet }
+import ./separation
 
 // Splits the variation in competition scores among routines, judges and noise, by restricted
 // maximum likelihood.
@@ -16,6 +17,7 @@ data Options {
 Options is cli.Cli { file as "FILE" }
 
 table Exit    | code: u8 {
+  refused     | 1
   bad_input   | 2
   output_lost | 4
 }
@@ -37,6 +39,10 @@ fn read_meet(file: cli.FileOrDash) -> Meet {
 
 fn run(options: Options) {
   meet = read_meet(options.file)
+  if separation.refusal(meet.assignments()) is some(reason) {
+    fail Failure { exit: :refused, message: "can't separate the effects: {reason.explanation()}" }
+  }
+
   output =
     "Scores: {meet.scores.size}   Routines: {meet.routine_count}   Judges: {meet.judge_count}\n"
   io.with_stdout(add => add(output)) catch e {

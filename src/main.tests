@@ -29,6 +29,17 @@ test "a meet is read from a file or from standard input" with scenarios {
   })
 }
 
+test "judges who each score one routine of their own are refused, with the reason" with scenarios {
+  with_tool(() => {
+    expect run_command("-", input: "{header}Ann,vault,9\nBo,beam,7\nCy,floor,8\n") == failure(
+      1,
+      "can't separate the effects: each judge scores just one routine that nobody else scores, "
+        + "so a low score could equally mean a weak routine or a harsh judge. "
+        + "Have judges score several routines, and share some with other judges.",
+    )
+  })
+}
+
 test "input that can't be read exits with 2" with scenarios {
   with_tool(() => {
     expect run_command("x") == failure(2, "\"x\": no such file or folder")
