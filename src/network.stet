@@ -1,0 +1,115 @@
+// Sparse Gaussian elimination on a graph, pictured as a network of equal resistors.
+//
+// Removing a node joins its neighbors by new resistors. That only ever adds, multiplies and divides
+// positive numbers, so unlike a general Cholesky factorization it loses no digits, however far
+// apart the conductances are. The fit relies on this as a variance approaches zero.
+
+// What depends only on the graph: the order of removal, and the links that each node has when its
+// turn comes. Links are numbered, and a node's links are consecutive.
+pub type Network {
+  pub readonly order: List<Size>,
+  pub readonly nodes: List<Node>,
+  pub readonly links: List<Link>,
+}
+
+pub data Node { first_link: Size, end_link: Size, incoming: List<Size> }
+
+// `to` is removed after `from`. A link that a removal made has no resistors of its own.
+pub data Link { from: Size, to: Size, resistors: Size }
+
+// `totals` has each node's whole conductance when it's removed, which is its pivot, and `shares`
+// has the fraction of that which goes through each link.
+pub data Elimination<T> { totals: List<T>, shares: List<T> }
+
+pub fn Network.new(node_count: Size, resistors: [(Size, Size)]) -> Network {
+  var neighbors = List.filled(node_count, List<Size>())
+  for (a, b) in resistors {
+    neighbors[a].push(b)
+    neighbors[b].push(a)
+  }
+
+  // Removing the least connected nodes first makes few new links.
+  order = List.filled_by(node_count, node => Size(node)).sorted_by(node => neighbors[node].size)
+  var turn = List.filled(node_count, 0)
+  for at, node in order { turn[node] = at }
+
+  var nodes = List.filled(node_count, Node { first_link: 0, end_link: 0, incoming: [] })
+  var links = List<Link>()
+  for from in order {
+    var resistors_to = Map<Size, Size>()
+    for to in neighbors[from] {
+      if turn[to] > turn[from] { resistors_to.get_or_insert(to, 0) += 1 }
+    }
+
+    // The first of a removed node's neighbors inherits the rest, and passes them on in its turn.
+    for link in nodes[from].incoming {
+      removed = nodes[links[link].from]
+      if link != removed.first_link { continue }
+      for other in link + 1..removed.end_link { _ = resistors_to.get_or_insert(links[other].to, 0) }
+    }
+
+    nodes[from].first_link = links.size
+    for entry in resistors_to.entry_list().sorted_by(each => turn[each.key]) {
+      nodes[entry.key].incoming.push(links.size)
+      links.push(Link { from, to: entry.key, resistors: entry.value })
+    }
+
+    nodes[from].end_link = links.size
+  }
+
+  Network { order, nodes, links }
+}
+
+// Counts the connected groups. Only the last node of each has no links left.
+pub fn Network.group_count(self) -> Size { @nodes.count(node => node.first_link == node.end_link) }
+
+// Each resistor has the given conductance, and `leaks` has each node's conductance to ground.
+pub fn Network.eliminate<T: Float>(self, conductance: T, take leaks: List<T>) -> Elimination<T> {
+  zero: T = 0.0
+  var totals = List.filled(@nodes.size, zero), shares = List.filled(@links.size, zero)
+  var conductance_to = List.filled(@nodes.size, zero)
+  for from in @order {
+    node = @nodes[from]
+    for link in @links[node.first_link..node.end_link] {
+      conductance_to[link.to] = conductance * F64(link.resistors)
+    }
+
+    for link in node.incoming {
+      removed = @links[link].from
+      leaks[from] += shares[link] * leaks[removed]
+      to_removed = shares[link] * totals[removed]
+      for other in link + 1..@nodes[removed].end_link {
+        conductance_to[@links[other].to] += to_removed * shares[other]
+      }
+    }
+
+    var total = leaks[from]
+    for link in @links[node.first_link..node.end_link] { total += conductance_to[link.to] }
+    for link in node.first_link..node.end_link {
+      shares[link] = conductance_to[@links[link].to] / total
+    }
+
+    totals[from] = total
+  }
+
+  Elimination { totals, shares }
+}
+
+// Returns the potentials that result when `currents` flow into the nodes of a network of unit
+// resistors, with no ground. Each group's currents must add up to 0, and its last node is put at 0.
+pub fn Network.potentials(self, take currents: List<F64>) -> List<F64> {
+  Elimination { totals, shares } = @eliminate(1.0, List.filled(@nodes.size, 0.0))
+  for at, link in @links { currents[link.to] += shares[at] * currents[link.from] }
+
+  var potentials = List.filled(@nodes.size, 0.0)
+  for from in reverse @order {
+    node = @nodes[from]
+    if node.first_link == node.end_link { continue }
+    potentials[from] = currents[from] / totals[from]
+    for link in node.first_link..node.end_link {
+      potentials[from] += shares[link] * potentials[@links[link].to]
+    }
+  }
+
+  potentials
+}
