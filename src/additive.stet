@@ -1,0 +1,75 @@
+// Fits each score as its routine's level minus its judge's harshness, by least squares.
+//
+// What's left over is pure noise, and is independent of the levels. So the likelihood needs only
+// the levels and the leftover's sum of squares, and never has to look at the scores again.
+import math
+import ./network { Network }
+import ./scores { Meet }
+
+// Everything is in standard units, in which a score is `(points - center) / unit`. The network has
+// a node for each routine and then one for each judge, and a resistor for each score.
+pub type AdditiveFit {
+  pub readonly center: F64,
+  pub readonly unit: F64,
+  pub readonly score_count: Size,
+  pub readonly routine_count: Size,
+  pub readonly network: Network,
+  pub readonly levels: List<F64>,
+  pub readonly residual_squares: F64,  // exactly 0 if all that's left over is rounding
+}
+
+pub fn AdditiveFit.new(meet: Meet) -> AdditiveFit {
+  require not meet.scores.is_empty()
+
+  var low = F64.infinity(), high = -F64.infinity()
+  for score in meet.scores {
+    (low, high) = (min(low, score.points), max(high, score.points))
+  }
+
+  center = (low + high) / 2.0
+  unit = 1.0.ldexp((high - low).frexp().1)  // Dividing by a power of two is exact.
+
+  ends: List<(Size, Size)> = meet.scores.map(
+    score => (score.assignment.routine, Size(meet.routine_count + score.assignment.judge))
+  )
+  network = Network(meet.routine_count + meet.judge_count, ends)
+  values = meet.scores.map(score => (score.points - center) / unit)
+
+  // The second pass fits what the first one's rounding left behind.
+  var levels = List.filled(network.nodes.size, 0.0)
+  for _ in 0..2 {
+    var currents = List.filled(levels.size, 0.0)
+    for at, residual in residuals(values, ends, levels) {
+      currents[ends[at].0] += residual
+      currents[ends[at].1] -= residual
+    }
+
+    for node, change in network.potentials(currents) { levels[node] += change }
+  }
+
+  // A decimal such as 9.1 isn't exactly a float, so scores that add up on paper miss by this much.
+  var largest = max(low.abs(), high.abs()) / unit
+  for level in levels { largest = max(largest, level.abs()) }
+  rounding = 4.0 * F64.epsilon() * largest
+  leftover = residuals(values, ends, levels)
+  is_exact = leftover.all(residual => residual.abs() <= rounding)
+
+  AdditiveFit {
+    center,
+    unit,
+    score_count: values.size,
+    routine_count: meet.routine_count,
+    network,
+    levels,
+    residual_squares: if is_exact { 0.0 } else { math.exact_dot(leftover, leftover) },
+  }
+}
+
+fn residuals(values: [F64], ends: [(Size, Size)], levels: [F64]) -> List<F64> {
+  List.filled_by(values.size, at => values[at] - (levels[ends[at].0] - levels[ends[at].1]))
+}
+
+// The degrees of freedom of the leftover: how many more scores there are than the levels can match.
+pub fn AdditiveFit.residual_freedom(self) -> Int {
+  @score_count - @levels.size + @network.group_count()
+}

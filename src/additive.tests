@@ -1,0 +1,32 @@
+import ./meets { Row, meet_from, meet_of }
+
+test "a full panel leaves the residual of a two-way analysis of variance" {
+  fit = AdditiveFit(meet_of("A1=9 B1=8 A2=7 B2=4 A3=5 B3=3"))
+  expect (fit.residual_squares * fit.unit * fit.unit).is_near(1.0, 1e-12)
+  expect fit.residual_freedom() == 2
+}
+
+test "decimals that add up on paper leave nothing" {
+  fit = AdditiveFit(meet_of("A1=9.1 B1=9.3 A2=8.7 B2=8.9 A3=9.6 B3=9.8"))
+  expect fit.residual_squares == 0.0
+}
+
+test "a difference in the twelfth digit isn't taken for rounding" {
+  fit = AdditiveFit(meet_of("A1=9.1 B1=9.3 A2=8.7 B2=8.90000000001"))
+  expect fit.residual_squares > 0.0
+}
+
+test "no level could fit its scores better" (first: Row, rest: List<Row>) {
+  meet = meet_from([first] + rest)
+  fit = AdditiveFit(meet)
+  var pull = List.filled(fit.levels.size, 0.0)
+  for score in meet.scores {
+    (routine, judge) = (score.assignment.routine, meet.routine_count + score.assignment.judge)
+    residual = score.points - fit.center - fit.unit * (fit.levels[routine] - fit.levels[judge])
+    pull[routine] += residual
+    pull[judge] += residual
+  }
+
+  expect pull.all(total => total.abs() < 1e-9)
+  expect fit.residual_freedom() > 0 or fit.residual_squares == 0.0
+}
