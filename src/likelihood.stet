@@ -24,11 +24,16 @@ const negligible_conductance = 1e-200
 // which is the best common factor for it. All of these are in the additive fit's standard units.
 pub data Evaluation<T> { deviance: T, factor: T, mean: T, mean_variance: T }
 
-// The number of independent differences between scores that the likelihood covers. If the scores
-// leave no residual though they could have, the noise is 0 and the residual's part is infinite.
-// That part is left out, since it doesn't depend on the other two variances.
+// If the scores leave no residual though they could have, the likelihood grows without limit as the
+// noise goes to 0. Then the noise is 0, and the only question is how to split the rest.
+pub fn is_noiseless(fit: AdditiveFit) -> Bool {
+  fit.residual_squares == 0.0 and fit.residual_freedom() > 0
+}
+
+// The number of independent differences between scores that the likelihood covers. The infinite
+// part of a noiseless fit is left out, since it doesn't depend on the other two variances.
 pub fn contrast_count(fit: AdditiveFit) -> Int {
-  fit.score_count - 1 - if fit.residual_squares == 0.0 { fit.residual_freedom() } else { 0 }
+  fit.score_count - 1 - if is_noiseless(fit) { fit.residual_freedom() } else { 0 }
 }
 
 // T is F64, or a dual number to get derivatives too.

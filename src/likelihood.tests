@@ -18,7 +18,7 @@ test "the likelihood and the mean match the textbook's" (
   is_flat = meet.scores.all(score => score.points == meet.scores[0].points)
 
   // The likelihood is infinite.
-  if is_flat or contrast_count(fit) < meet.scores.size - 1 { return }
+  if is_flat or is_noiseless(fit) { return }
 
   split = [weights[0].value, weights[1].value, weights[2].value]
   found = evaluate(fit, split)
