@@ -1,0 +1,94 @@
+// Looks for the best split of all. In a small or lopsided meet the likelihood can have several
+// peaks, so this scans a grid of splits, and descends from the bottom of each hollow in it.
+import math
+import ./additive { AdditiveFit }
+import ./descent { Point }
+import ./likelihood { Split }
+
+// The grid's ratios run from 1e-4 to 1e4, in half decades. A descent can go beyond them.
+const grid_ratios: List<F64> = List.filled_by(17, i => 10.0.pow(F64(i - 8) / 2.0))
+
+// Two ends whose variances agree to this fraction are the same peak.
+const same_peak = 1e-2
+
+pub type NotConverged = out_of_iterations | stalled
+
+// `rival` is a different split that fits just as well.
+pub data Found { best: Point, rival: Point? }
+
+// Fails unless every descent converges, since one that didn't might have led to a better fit.
+pub fn best_split(fit: AdditiveFit, max_iterations: Int) -> Found {
+  claim if succeeds { descent.is_converged(fit, result.best) }
+  claim if succeeds and result.rival is some(rival) { descent.is_converged(fit, rival) }
+
+  var ends = List<Point>()
+  for start in starts(fit) {
+    invariant every end in ends { descent.is_converged(fit, end) }
+
+    reached = descent.descend(fit, start, max_iterations)
+    match reached.outcome {
+      :converged => ends.push(reached.end)
+      :out_of_iterations => fail NotConverged.out_of_iterations
+      :stalled => fail NotConverged.stalled
+    }
+  }
+
+  lowest = ends.min_by(end => end.deviance) else panic("a grid has a lowest point")
+  tied = ends.filter(end => end.deviance <= lowest.deviance + descent.tolerance(fit))
+  best = tied.max_by(end => end.split.count(variance => variance == 0.0))
+    else panic("the lowest end ties with itself")
+  Found { best, rival: tied.first_where(end => not is_same_peak(end.split, best.split)) }
+}
+
+fn is_same_peak(one: Split, other: Split) -> Bool {
+  (one_total, other_total) = (math.sum(one), math.sum(other))
+  [0, 1, 2].all(source => (one[source] / one_total).is_near(other[source] / other_total, same_peak))
+}
+
+fn starts(fit: AdditiveFit) -> List<Split> {
+  var found = List<Split>()
+  if not likelihood.is_noiseless(fit) {
+    ratios = [0.0] + grid_ratios
+    found += hollows(fit, ratios.map(routine => ratios.map(judge => [routine, judge, 1.0])))
+  }
+
+  if fit.residual_squares == 0.0 {
+    found += hollows(fit, [grid_ratios.map(routine => [routine, 1.0, 0.0])])
+  } else {
+    found.push(least_squares_split(fit))
+  }
+
+  found
+}
+
+// Returns the splits that no neighbor in the grid beats.
+fn hollows(fit: AdditiveFit, grid: [List<Split>]) -> List<Split> {
+  deviances = grid.map(row => row.map(split => descent.point_at(fit, split).deviance))
+  var found = List<Split>()
+  for i, row in deviances {
+    for k, deviance in row {
+      is_beaten = deviances[max(i - 1, 0)..min(i + 2, deviances.size)].any(
+        near => near[max(k - 1, 0)..min(k + 2, near.size)].any(other => other < deviance)
+      )
+      if not is_beaten { found.push(grid[i][k]) }
+    }
+  }
+
+  found
+}
+
+// If there's very little noise, the best split is near this one, and may be far off the grid.
+fn least_squares_split(fit: AdditiveFit) -> Split {
+  [
+    sample_variance(fit.levels[..fit.routine_count]),
+    sample_variance(fit.levels[fit.routine_count..]),
+    fit.residual_squares / F64(fit.residual_freedom()),
+  ]
+}
+
+pub fn sample_variance(values: [F64]) -> F64 {
+  require values.size >= 2
+
+  mean = math.exact_sum(values) / F64(values.size)
+  math.sum_of(values, value => (value - mean) * (value - mean)) / F64(values.size - 1)
+}

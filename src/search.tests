@@ -1,0 +1,32 @@
+import ./meets { meet_of }
+
+test "the search fails if it's cut short" {
+  fit = AdditiveFit(meet_of("A1=9 B1=8 A2=7 B2=4 A3=5 B3=3"))
+  expect best_split(fit, 1) fails :out_of_iterations
+  expect best_split(fit, 200).rival is none
+}
+
+test "a ratio far off the grid is found" {
+  // The mean squares are 8 for routines, 1.5 for judges and 2e-18 for noise, near enough.
+  fit = AdditiveFit(
+    meet_of("A1=9.000000001 B1=7.999999999 A2=6.999999999 B2=6.000000001 A3=5 B3=4")
+  )
+  split = best_split(fit, 200).best.split
+  expect (split[0] / split[1]).is_near(8.0, 1e-6)
+  expect (split[0] / split[2] / 2e18).is_near(1.0, 1e-5)
+}
+
+test "the higher of two peaks is found" {
+  fit = AdditiveFit(meet_of("C4=-0.5 F1=20.2 A2=0.2 D4=0.1 E0=0.4 D5=-1.9"))
+  lower_peak = descent.descend(fit, [0.0, 40.0, 1.0], 200)
+  found = best_split(fit, 200)
+  expect lower_peak.outcome == :converged
+  expect found.best.deviance < lower_peak.end.deviance - 2.0 and found.rival is none
+}
+
+test "two peaks of the same height are both reported" {
+  // Swapping judges with routines, and turning the scale over, gives the same meet.
+  found = best_split(AdditiveFit(meet_of("A4=0 C3=0 E0=1 D0=2 A3=1 E2=2")), 200)
+  rival = found.rival else panic("there's a rival")
+  expect (found.best.split[0] == 0.0) != (rival.split[0] == 0.0)
+}
