@@ -105,9 +105,18 @@ fn downhill(slope: F64, curvature: F64) -> F64 {
 fn line_search(fit: AdditiveFit, from: Point, step: Step) -> Point? {
   var length = 1.0
   for _ in 0..max_halvings {
-    var split = from.split
-    for source in 0..3 { split[source] *= (length * step.logs[source]).exp() }
-    point = point_at(fit, split)
+    // If the scores fix the sum of two variances much better than either one, the deviance has a
+    // narrow valley, which is straight in the variances but curved in their logs. So try both
+    // paths.
+    var curved = from.split, straight = from.split
+    for source in 0..3 {
+      change = length * step.logs[source]
+      curved[source] *= change.exp()
+      straight[source] *= max(1.0 + change, (-max_log_step).exp())
+    }
+
+    (on_curve, on_line) = (point_at(fit, curved), point_at(fit, straight))
+    point = if on_line.deviance < on_curve.deviance { on_line } else { on_curve }
 
     // The last steps gain less than the deviance's rounding, so they need a little slack.
     if point.deviance <= from.deviance - 1e-4 * length * step.slope + tolerance(fit) / 4.0 {

@@ -30,3 +30,11 @@ test "two peaks of the same height are both reported" {
   rival = found.rival else panic("there's a rival")
   expect (found.best.split[0] == 0.0) != (rival.split[0] == 0.0)
 }
+
+test "a narrow valley, where judges and noise are nearly confounded, is followed to its end" {
+  meet = meet_of(
+    "C3=4.8663710213666285 B0=4.644041373130276 C4=4.90887043365784 "
+      + "A0=4.643571906116085 D0=4.644145218151504"
+  )
+  expect best_split(AdditiveFit(meet), 50).best.split.has(0.0)
+}
