@@ -47,6 +47,8 @@ pub fn AdditiveFit.new(meet: Meet) -> AdditiveFit {
     for node, change in network.potentials(currents) { levels[node] += change }
   }
 
+  levels = anchored(levels, network.groups(), meet.routine_count)
+
   // A decimal such as 9.1 isn't exactly a float, so scores that add up on paper miss by this much.
   var largest = max(low.abs(), high.abs()) / unit
   for level in levels { largest = max(largest, level.abs()) }
@@ -63,6 +65,24 @@ pub fn AdditiveFit.new(meet: Meet) -> AdditiveFit {
     levels,
     residual_squares: if is_exact { 0.0 } else { math.exact_dot(leftover, leftover) },
   }
+}
+
+// Adding a constant to all of a group's levels changes no fitted score. If the judges' levels are
+// nearly equal, or the routines' are, this moves those next to 0, where floats are finest, so that
+// the likelihood's arithmetic doesn't round their differences away.
+fn anchored(levels: [F64], groups: [Size], routine_count: Size) -> List<F64> {
+  by_routine = relative_to(levels, groups, 0, routine_count)
+  by_judge = relative_to(levels, groups, routine_count, levels.size)
+  routine_spread = math.sum_of(by_routine[..routine_count], level => level * level)
+  judge_spread = math.sum_of(by_judge[routine_count..], level => level * level)
+  if routine_spread < judge_spread { by_routine } else { by_judge }
+}
+
+// Shifts each group so that one of its nodes in `start..end` is at 0.
+fn relative_to(levels: [F64], groups: [Size], start: Size, end: Size) -> List<F64> {
+  var anchors = List.filled(levels.size, 0.0)
+  for node in start..end { anchors[groups[node]] = levels[node] }
+  List.filled_by(levels.size, node => levels[node] - anchors[groups[node]])
 }
 
 fn residuals(values: [F64], ends: [(Size, Size)], levels: [F64]) -> List<F64> {

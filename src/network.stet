@@ -63,6 +63,13 @@ pub fn Network.new(node_count: Size, resistors: [(Size, Size)]) -> Network {
 // Counts the connected groups. Only the last node of each has no links left.
 pub fn Network.group_count(self) -> Size { @nodes.count(node => node.first_link == node.end_link) }
 
+// Returns each node's group, which is named by its last node.
+pub fn Network.groups(self) -> List<Size> {
+  var groups = List.filled_by(@nodes.size, node => Size(node))
+  for link in reverse @links { groups[link.from] = groups[link.to] }
+  groups
+}
+
 // Each resistor has the given conductance, and `leaks` has each node's conductance to ground.
 pub fn Network.eliminate<T: Float>(self, conductance: T, take leaks: List<T>) -> Elimination<T> {
   zero: T = 0.0

@@ -11,8 +11,10 @@ test "a leak that's far smaller than the conductances isn't lost" {
   expect totals[2].is_near(7.0, 1e-12)
 }
 
-test "groups are counted" {
-  expect Network(6, [(0, 1), (2, 3), (3, 4), (3, 4)]).group_count() == 3
+test "groups are found" {
+  network = Network(6, [(0, 1), (2, 3), (3, 4), (3, 4)])
+  expect network.group_count() == 3
+  expect network.groups() == [1, 1, 3, 3, 3, 5]
 }
 
 type Place = Int where 0 <= it < 8

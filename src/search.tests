@@ -38,3 +38,12 @@ test "a narrow valley, where judges and noise are nearly confounded, is followed
   )
   expect best_split(AdditiveFit(meet), 50).best.split.has(0.0)
 }
+
+test "judges who agree to eight digits don't stall the search" {
+  meet = meet_of(
+    "B1=5.07805998443812 C1=5.0780599823415535 B0=5.028836066471943 "
+      + "B1=5.0780599944931675 C1=5.078059947740797 C0=5.028836067138715"
+  )
+  split = best_split(AdditiveFit(meet), 200).best.split
+  expect split[0] > 1e12 * (split[1] + split[2])
+}
