@@ -15,6 +15,7 @@ pub type AdditiveFit {
   pub readonly routine_count: Size,
   pub readonly network: Network,
   pub readonly levels: List<F64>,
+  pub readonly rounding: F64,          // scores that differ by no more than this count as equal
   pub readonly residual_squares: F64,  // exactly 0 if all that's left over is rounding
 }
 
@@ -63,6 +64,7 @@ pub fn AdditiveFit.new(meet: Meet) -> AdditiveFit {
     routine_count: meet.routine_count,
     network,
     levels,
+    rounding,
     residual_squares: if is_exact { 0.0 } else { math.exact_dot(leftover, leftover) },
   }
 }

@@ -1,0 +1,103 @@
+// Estimates the three variances of a meet, in the units of its scores, or says why it can't.
+import math
+import ./additive { AdditiveFit }
+import ./descent { Point }
+import ./likelihood { Source }
+import ./scores { Assignment, Meet }
+import ./search
+import ./separation
+
+pub type Variance = F64 where 0.0 <= it <= F64.max_value()
+
+// In the order of `Source`.
+pub type Variances = [Variance; 3]
+
+// Only this module can make one.
+pub type Estimate {
+  pub readonly variances: Variances,
+  pub readonly mean: F64,
+  pub readonly mean_error: F64,
+  pub readonly log_likelihood: F64?,  // none if the scores fit exactly, so that it has no limit
+  pub readonly rival: Variances?,     // a different split that fits just as well
+  pub readonly group_count: Size,     // groups of judges that share no routine with each other
+}
+
+// The scores differ only between groups that share no judge and no routine.
+pub type AmbiguousScores {}
+
+pub fn estimate(meet: Meet, max_iterations: Int) -> Estimate {
+  claim (fails separation.Refusal) == (separation.refusal(meet.assignments()) is not none)
+
+  if separation.refusal(meet.assignments()) is some(reason) { fail reason }
+
+  fit = AdditiveFit(meet)
+  if sole_source(meet, fit) is some(exact) { return exact }
+
+  found = search.best_split(fit, max_iterations)
+  from_search(fit, found.best, found.rival)
+}
+
+fn from_search(fit: AdditiveFit, best: Point, rival: Point?) -> Estimate {
+  proved require descent.is_converged(fit, best)
+  proved require if rival is some(other) { descent.is_converged(fit, other) }
+
+  at_best = likelihood.evaluate(fit, best.split)
+  deviance = at_best.deviance + 2.0 * F64(likelihood.contrast_count(fit)) * fit.unit.ln()
+  Estimate {
+    variances: variances_at(fit, best),
+    mean: fit.center + fit.unit * at_best.mean,
+    mean_error: fit.unit * at_best.mean_variance.sqrt(),
+    log_likelihood: if likelihood.is_noiseless(fit) { none } else { -deviance / 2.0 },
+    rival: rival.map(other => variances_at(fit, other)),
+    group_count: fit.network.group_count(),
+  }
+}
+
+fn variances_at(fit: AdditiveFit, point: Point) -> Variances {
+  factor = likelihood.evaluate(fit, point.split).factor * fit.unit * fit.unit
+  [point.split[0] * factor, point.split[1] * factor, point.split[2] * factor]
+}
+
+// If the routine alone decides every score, or the judge alone does, the likelihood grows without
+// limit as the other two variances go to 0. There's nothing to search for: what remains is a simple
+// random sample, with one value for each routine or judge.
+fn sole_source(meet: Meet, fit: AdditiveFit) -> Estimate? {
+  rounding = fit.rounding * fit.unit
+  by_routine = common_points(meet, rounding, assignment => assignment.routine)
+  by_judge = common_points(meet, rounding, assignment => assignment.judge)
+  match (by_routine, by_judge) {
+    (none, none) => none
+    (some(sample), none) => from_sample(fit, :routine, sample)
+    (none, some(sample)) => from_sample(fit, :judge, sample)
+    (some(_), some(_)) => {
+      // If every score is the same, the sample has one value, and all three variances are 0.
+      sample = common_points(meet, rounding, _ => 0) else fail AmbiguousScores {}
+      from_sample(fit, :noise, sample)
+    }
+  }
+}
+
+// Returns the points that all the scores with each key have in common, or none if some differ.
+fn common_points(meet: Meet, rounding: F64, key: fn(Assignment) -> Size) -> List<F64>? {
+  var common = Map<Size, F64>()
+  for score in meet.scores {
+    points = common.get_or_insert(key(score.assignment), score.points)
+    if not points.is_near(score.points, rounding) { return none }
+  }
+
+  common.values()
+}
+
+fn from_sample(fit: AdditiveFit, source: Source, sample: [F64]) -> Estimate {
+  variance = if sample.size == 1 { 0.0 } else { search.sample_variance(sample) }
+  var variances: Variances = [0.0; 3]
+  variances[Int(source)] = variance
+  Estimate {
+    variances,
+    mean: math.exact_sum(sample) / F64(sample.size),
+    mean_error: (variance / F64(sample.size)).sqrt(),
+    log_likelihood: none,
+    rival: none,
+    group_count: fit.network.group_count(),
+  }
+}

@@ -1,0 +1,91 @@
+import ./meets { Row, meet_from, meet_of }
+import ./textbook
+
+fn estimate_of(words: Str) -> Estimate { estimate(meet_of(words), 200) }
+
+// A 0 has to match exactly.
+fn Estimate.is_close_to(self, expected: [F64; 3]) -> Bool {
+  [0, 1, 2].all(source => @variances[source].is_near(expected[source], 1e-6 * expected[source]))
+}
+
+test "a full panel gives the analysis of variance's estimates" {
+  found = estimate_of("A1=9 B1=8 A2=7 B2=4 A3=5 B3=3")
+  expect found.is_close_to([5.0, 5.5 / 3.0, 0.5])
+  expect found.mean.is_near(6.0, 1e-9)
+  expect found.mean_error.is_near((5.0 / 3.0 + 5.5 / 6.0 + 0.5 / 6.0).sqrt(), 1e-6)
+}
+
+test "the scores' unit and origin don't matter" {
+  (unit, origin) = each((1e-90, 0.0), (1e90, 0.0), (1.0, 1e12), (-0.1, 10.0))
+  rows = [("A1", 9.0), ("B1", 8.0), ("A2", 7.0), ("B2", 4.0), ("A3", 5.0), ("B3", 3.0)]
+  found = estimate_of(rows.map(row => "{row.0}={origin + unit * row.1}").join(" "))
+  expect found.is_close_to([5.0 * unit * unit, 5.5 / 3.0 * unit * unit, 0.5 * unit * unit])
+}
+
+test "a variance at 0 passes its sum of squares to the noise" {
+  expect estimate_of("A1=9 B1=8 A2=6 B2=7 A3=3 B3=3").is_close_to([91.0 / 12.0, 0.0, 1.0 / 3.0])
+  expect estimate_of("A1=9 A2=8 B1=6 B2=7 C1=3 C2=3").is_close_to([0.0, 91.0 / 12.0, 1.0 / 3.0])
+  expect estimate_of("A1=1 B1=2 A2=2 B2=1").is_close_to([0.0, 0.0, 1.0 / 3.0])
+}
+
+test "a variance is 0 when its mean square just equals the noise's, and not when it's just above" {
+  expect estimate_of("A1=9 B1=7 A2=3 B2=3").is_close_to([12.0, 0.0, 1.0])
+  expect estimate_of("A1=9 B1=7 A2=3.001 B2=3").variances[1].is_near(0.001, 1e-6)
+}
+
+test "the noise can be 0 at a finite likelihood, if no score is left over to show it" {
+  found = estimate_of("A2=-30.9 D5=-0.7 C5=3.4 C6=1.9")
+  expect found.variances[2] == 0.0 and found.log_likelihood is not none
+}
+
+test "scores without noise give the sample variances of the effects" {
+  found = estimate_of("A1=9.1 B1=9.3 A2=8.1 B2=8.3 A3=7.1 B3=7.3")
+  expect found.is_close_to([1.0, 0.02, 0.0]) and found.log_likelihood is none
+}
+
+test "scores that one source decides leave the others at 0" {
+  expect estimate_of("A1=9 B1=9 C1=9 A2=8 B3=7").is_close_to([1.0, 0.0, 0.0])
+  expect estimate_of("A1=9 A2=9 A3=9 B1=8 C2=7").is_close_to([0.0, 1.0, 0.0])
+  expect estimate_of("A1=9.1 B1=9.1 A2=9.1 B2=9.1").is_close_to([0.0, 0.0, 0.0])
+  expect estimate_of("A1=0 B1=0 A2=0").is_close_to([0.0, 0.0, 0.0])
+}
+
+test "an exact fit is the limit of fits with less and less noise" {
+  exact = estimate_of("A1=9 B1=8 C1=6 A2=7 B2=6 B3=2 D4=5 E4=7")
+  expect estimate_of("A1=9 B1=8.00000001 C1=6 A2=7 B2=6 B3=2 D4=5 E4=7").variances[0]
+    .is_near(exact.variances[0], 1e-5)
+}
+
+test "scores that differ only between separate groups are refused" {
+  expect estimate_of("A1=9 B1=9 A2=9 C3=7 D3=7") fails AmbiguousScores {}
+}
+
+// Checks the answer with the textbook's formula alone: no split near it or far from it does better.
+test "no other variances have a higher likelihood" (first: [Row; 4], rest: List<Row>) {
+  meet = meet_from(first[..] + rest.first_items(8))
+  if separation.refusal(meet.assignments()) is not none { return }
+  found = estimate(meet, 200) catch AmbiguousScores(_) { return }
+  log_likelihood = found.log_likelihood else return
+  [routine, judge, noise] = found.variances
+  best = textbook.evaluate(meet, routine, judge, noise) else panic("the best fit isn't singular")
+  expect best.deviance.is_near(-2.0 * log_likelihood, 1e-7)
+
+  total = routine + judge + noise
+  choices = found.variances.map(variance => [
+    0.0,
+    variance * 0.999,
+    variance,
+    variance * 1.001,
+    total * 0.001,
+    total * 0.1,
+    total,
+  ])
+  for a in choices[0] {
+    for b in choices[1] {
+      for c in choices[2] {
+        other = textbook.evaluate(meet, a, b, c) else continue
+        expect other.deviance >= best.deviance - 1e-8
+      }
+    }
+  }
+}
