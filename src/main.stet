@@ -1,25 +1,32 @@
-// judgevar FILE
+// judgevar [--max-iterations N] FILE
 //
 // Splits the variation in a meet's scores among routines, judges and noise.
 import cli
 import csv
 import io
 import system
+import ./estimate { Estimate }
+import ./report
 import ./scores { Meet }
+import ./search
 import ./separation
+
+type Iterations = Int where it >= 1
 
 // Splits the variation in competition scores among routines, judges and noise, by restricted
 // maximum likelihood.
 data Options {
   file: cli.FileOrDash,  // a CSV file with the columns judge, routine and score, or - for stdin
+  max_iterations: Iterations = 200,  // give up after this many steps from any starting point
 }
 
-Options is cli.Cli { file as "FILE" }
+Options is cli.Cli { file as "FILE", max_iterations as "--max-iterations N" }
 
-table Exit    | code: u8 {
-  refused     | 1
-  bad_input   | 2
-  output_lost | 4
+table Exit      | code: u8 {
+  refused       | 1
+  bad_input     | 2
+  not_converged | 3
+  output_lost   | 4
 }
 
 type Failure { exit: Exit, message: Text }
@@ -37,14 +44,40 @@ fn read_meet(file: cli.FileOrDash) -> Meet {
   }
 }
 
-fn run(options: Options) {
-  meet = read_meet(options.file)
-  if separation.refusal(meet.assignments()) is some(reason) {
-    fail Failure { exit: :refused, message: "can't separate the effects: {reason.explanation()}" }
+fn refused(reason: Str) -> Failure {
+  Failure { exit: :refused, message: "can't separate the effects: {reason}" }
+}
+
+fn not_converged(reason: search.NotConverged, max_iterations: Iterations) -> Failure {
+  why = match reason {
+    :out_of_iterations => "it reached the limit of --max-iterations {max_iterations}"
+    :stalled => "it stopped improving before it reached a peak"
   }
 
-  output =
-    "Scores: {meet.scores.size}   Routines: {meet.routine_count}   Judges: {meet.judge_count}\n"
+  Failure { exit: :not_converged, message: "no estimates, as the fit didn't converge: {why}" }
+}
+
+fn fit(meet: Meet, max_iterations: Iterations) -> Estimate {
+  estimate.estimate(meet, max_iterations) catch e {
+    match e {
+      separation.Refusal(reason) => fail refused(reason.explanation())
+      estimate.AmbiguousScores(_) => fail refused(
+        "the scores differ only between groups that "
+          + "share no judge and no routine, so either could be the cause. Have some judges score "
+          + "routines in more than one group."
+      )
+      search.NotConverged(reason) => fail not_converged(reason, max_iterations)
+    }
+  }
+}
+
+fn run(options: Options) {
+  // Nothing is printed unless the fit succeeded.
+  claim before io.with_stdout(_) { estimate.estimate returned _ }
+  claim never uses Stdout except [io.with_stdout]
+
+  meet = read_meet(options.file)
+  output = report.text(meet, fit(meet, options.max_iterations))
   io.with_stdout(add => add(output)) catch e {
     fail Failure { exit: :output_lost, message: "the report is incomplete: {e}" }
   }

@@ -13,6 +13,20 @@ const full_panel = """
   Bo,floor,3
   """
 
+const full_panel_report = """
+  Scores: 6   Routines: 3   Judges: 2
+
+  Source    Variance  Std. dev.   Share
+  Routines         5     2.2361   68.2%
+  Judges      1.8333      1.354   25.0%
+  Noise          0.5    0.70711    6.8%
+  Total       7.3333      2.708  100.0%
+
+  Mean score: 6.00 (standard error 1.63)
+  The fit converged. Restricted log-likelihood: -10.5447
+
+  """
+
 fn with_tool(scene: fn()) {
   scenarios.run(main, autostart: false, files: [("meet.csv", full_panel)], scene)
 }
@@ -22,7 +36,7 @@ fn failure(exit_code: u8, message: Str) -> CommandResult {
 }
 
 test "a meet is read from a file or from standard input" with scenarios {
-  expected = CommandResult { stdout: "Scores: 6   Routines: 3   Judges: 2\n" }
+  expected = CommandResult { stdout: full_panel_report }
   with_tool(() => {
     expect run_command("meet.csv") == expected
     expect run_command("-", input: full_panel) == expected
@@ -37,6 +51,47 @@ test "judges who each score one routine of their own are refused, with the reaso
         + "so a low score could equally mean a weak routine or a harsh judge. "
         + "Have judges score several routines, and share some with other judges.",
     )
+  })
+}
+
+test "a variance at zero is called a boundary estimate" with scenarios {
+  input = "{header}Ann,1,9\nBo,1,8\nAnn,2,6\nBo,2,7\nAnn,3,3\nBo,3,3\n"
+  expected = """
+    Scores: 6   Routines: 3   Judges: 2
+
+    Source    Variance  Std. dev.   Share
+    Routines    7.5833     2.7538   95.8%
+    Judges           0          0    0.0%  boundary estimate
+    Noise      0.33333    0.57735    4.2%
+    Total       7.9167     2.8137  100.0%
+
+    Mean score: 6.00 (standard error 1.61)
+    The fit converged. Restricted log-likelihood: -9.0835
+
+    The judge variance is a boundary estimate: the best fit puts it at zero, the
+    lowest value allowed. That doesn't show that the true variance is zero.
+
+    """
+  with_tool(() => {
+    expect run_command("-", input: input) == CommandResult { stdout: expected }
+  })
+}
+
+test "a fit that hasn't converged prints no estimates" with scenarios {
+  with_tool(() => {
+    expect run_command("meet.csv --max-iterations 1") == failure(
+      3,
+      "no estimates, as the fit didn't converge: it reached the limit of --max-iterations 1",
+    )
+    expect run_command("meet.csv --max-iterations 0").exit_code == 2
+  })
+}
+
+test "scores that differ only between separate groups are refused" with scenarios {
+  with_tool(() => {
+    ended = run_command("-", input: "{header}A,1,9\nB,1,9\nA,2,9\nC,3,7\n")
+    expect ended.exit_code == 1 and ended.stdout == ""
+    expect ended.stderr.contains("the scores differ only between groups")
   })
 }
 

@@ -1,0 +1,117 @@
+// Writes an estimate out for an official to read.
+import printf
+import unicode
+import unicode/wrapping
+import ./estimate { Estimate, Variance, Variances }
+import ./likelihood { Source }
+import ./scores { Meet }
+import ./separation
+
+const page_width = 80.0
+
+table label(source: Source) -> Str {
+  :routine => "Routines"
+  :judge   => "Judges"
+  :noise   => "Noise"
+}
+
+pub fn text(meet: Meet, found: Estimate) -> Text {
+  counts =
+    "Scores: {meet.scores.size}   Routines: {meet.routine_count}   Judges: {meet.judge_count}"
+  table = unicode.format_table(rows(found.variances), [:left, :right, :right, :right])
+  var page = "{counts}\n\n{table}\n{mean_line(found)}\n{fit_line(found)}\n"
+  for note in notes(meet, found) {
+    lines = wrapping.at_spaces(note, page_width, word => F64(word.size))
+    page.add("\n{lines.join("\n")}\n")
+  }
+
+  page
+}
+
+fn rows(variances: Variances) -> List<List<Text>> {
+  // Each source's row has the words "boundary estimate" after it exactly if its variance is 0.
+  claim every source in 0..3 {
+    (result[source + 1].last() == "boundary estimate") == (variances[source] == 0.0)
+  }
+
+  total = variances[0] + variances[1] + variances[2]
+  [
+    ["Source", "Variance", "Std. dev.", "Share"],
+    source_row(:routine, variances[0], total),
+    source_row(:judge, variances[1], total),
+    source_row(:noise, variances[2], total),
+    ["Total", number(total), number(total.sqrt()), share(total, total)],
+  ]
+}
+
+fn source_row(source: Source, variance: Variance, total: F64) -> List<Text> {
+  flag = if variance == 0.0 { "boundary estimate" } else { "" }
+  [label(source), number(variance), number(variance.sqrt()), share(variance, total), flag]
+}
+
+// Significant digits, so that a small variance never looks like 0.
+fn number(value: F64) -> Text { printf.format_double(value, 'g', 5) }
+
+fn share(variance: F64, total: F64) -> Text {
+  if total == 0.0 { return "-" }
+  percent = 100.0 * (variance / total)
+  if 0.0 < percent < 0.05 { "<0.1%" } else { "{percent.to_fixed(1)}%" }
+}
+
+// Gives the mean to the third digit of its standard error.
+fn mean_line(found: Estimate) -> Text {
+  if found.mean_error == 0.0 { return "Mean score: {found.mean}" }
+  places = (2.0 - found.mean_error.log10().floor()).to_int_clamped(0, 100)
+  "Mean score: {found.mean.to_fixed(places)} (standard error {found.mean_error.to_fixed(places)})"
+}
+
+fn fit_line(found: Estimate) -> Text {
+  if found.log_likelihood is some(value) {
+    "The fit converged. Restricted log-likelihood: {value.to_fixed(4)}"
+  } else {
+    "The fit is exact, so the restricted likelihood has no upper limit."
+  }
+}
+
+fn notes(meet: Meet, found: Estimate) -> List<Text> {
+  var all = List<Text>()
+  for source in Source.all {
+    if found.variances[Int(source)] != 0.0 { continue }
+    all.push(
+      "The {source.name} variance is a boundary estimate: the best fit puts it at zero, the "
+        + "lowest value allowed. That doesn't show that the true variance is zero."
+    )
+  }
+
+  if found.log_likelihood is none {
+    all.push(
+      "Routines and judges account for these scores with nothing left over, which is rare in "
+        + "real judging. Check that no scores were copied or worked out from others. The estimates "
+        + "are the limit of the fit as the noise goes to zero."
+    )
+  }
+
+  if found.rival is some(rival) {
+    all.push(
+      "Warning: a different split fits these scores just as well, with variances of "
+        + "{number(rival[0])} for routines, {number(rival[1])} for judges and {number(rival[2])} for "
+        + "noise. It takes more scores to choose between them."
+    )
+  }
+
+  if found.group_count > 1 {
+    all.push(
+      "The judges form {found.group_count} groups with no routine in common. The fit assumes "
+        + "that every group has the same mean and the same variances."
+    )
+  }
+
+  if separation.first_repeat(meet.assignments()) is some(at) {
+    all.push(
+      "Line {meet.scores[at].line} is the first on which a judge scores the same routine "
+        + "again. Every such row was counted as a separate score."
+    )
+  }
+
+  all
+}
