@@ -129,14 +129,17 @@ fn line_search(fit: AdditiveFit, from: Point, step: Step) -> Point? {
   none
 }
 
-// Sets a variance that's fading away to 0, if there is one.
+// Sets a variance to 0 if it's fading away, or is already too small to matter. There its slope is
+// mere rounding, and Newton's method would wander.
 fn faded(fit: AdditiveFit, from: Point, step: Step) -> Point? {
-  for source in 0..3 {
-    if step.logs[source] > fading_step { continue }
+  for source, variance in from.split {
+    if variance == 0.0 or from.split.all(other => other <= variance) { continue }
     var split = from.split
     split[source] = 0.0
     point = point_at(fit, split)
-    if -tolerance(fit) / 4.0 <= from.deviance - point.deviance <= fading_gain { return point }
+    slack = tolerance(fit) / 4.0
+    max_gain = if step.logs[source] <= fading_step { fading_gain } else { slack }
+    if -slack <= from.deviance - point.deviance <= max_gain { return point }
   }
 
   none

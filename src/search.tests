@@ -47,3 +47,9 @@ test "judges who agree to eight digits don't stall the search" {
   split = best_split(AdditiveFit(meet), 200).best.split
   expect split[0] > 1e12 * (split[1] + split[2])
 }
+
+test "a start whose variances are mere rounding doesn't wander" {
+  // Every routine and every judge has the same mean, apart from the last bit.
+  found = best_split(AdditiveFit(meet_of("A0=9.2 B1=9.1 B1=9.3 A2=9.2")), 200)
+  expect found.best.split[0] == 0.0 and found.best.split[1] == 0.0
+}
