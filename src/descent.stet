@@ -7,6 +7,7 @@ import ./additive { AdditiveFit }
 import ./likelihood { Split }
 
 const max_log_step = 2.0
+const crest_log_step = 0.1
 const max_halvings = 40
 
 // Each step takes a third or more from the log of a variance that's heading for 0. It's set to 0
@@ -98,8 +99,11 @@ fn derivatives(fit: AdditiveFit, split: Split, free: [Int; 2]) -> ([F64; 2], [[F
 // Newton's step along one axis, but never uphill or too far, even where the curvature isn't
 // positive.
 fn downhill(slope: F64, curvature: F64) -> F64 {
-  if slope == 0.0 { return 0.0 }
-  -slope / max(curvature.abs(), slope.abs() / max_log_step)
+  length = if slope == 0.0 { 0.0 } else { min(slope.abs() / curvature.abs(), max_log_step) }
+
+  // In a symmetric meet, a start can be exactly on a crest, where there's no slope to follow.
+  is_on_crest = curvature < -1e-6 and length < 1e-9
+  (if is_on_crest { crest_log_step } else { length }).copysign(-slope)
 }
 
 fn line_search(fit: AdditiveFit, from: Point, step: Step) -> Point? {

@@ -41,3 +41,11 @@ test "the convergence test rejects a near miss, a false boundary, a plateau and 
   expect newton_step(fit, [49.0 / 12.0, 0.0, 7.0 / 3.0]).is_at_minimum(fit)
   expect not is_converged(fit, point_at(fit, [49.0 / 12.0, each(0.0, 1e-12, 1e-30), 7.0 / 3.0]))
 }
+
+test "a descent that starts exactly on a saddle gets off it" {
+  words = each("C3=3 B3=2 C1=2 D0=5 A4=2", "B4=9.3 D4=9.3 C0=9.2 B0=9.3 B2=9.2 A3=9")
+  fit = AdditiveFit(meet_of(words))
+  found = descend(fit, [1.0, 1.0, 0.0], 200)
+  expect found.outcome == :converged
+  expect found.end.deviance < point_at(fit, [1.0, 1.0, 0.0]).deviance - 1e-4
+}
