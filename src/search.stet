@@ -8,7 +8,11 @@ import ./likelihood { Split }
 // The grid's ratios run from 1e-4 to 1e4, in half decades. A descent can go beyond them.
 const grid_ratios: List<F64> = List.filled_by(17, i => 10.0.pow(F64(i - 8) / 2.0))
 
-// Two ends whose variances agree to this fraction are the same peak.
+// Where the deviance is nearly flat, two peaks can share a hollow. So every split that's this close
+// to the grid's best is a start too. In a meet of ordinary size, few are.
+const near_best = 0.25
+
+// Two ends whose shares of the total variance agree this closely are the same peak.
 const same_peak = 1e-2
 
 pub type NotConverged = out_of_iterations | stalled
@@ -49,11 +53,11 @@ fn starts(fit: AdditiveFit) -> List<Split> {
   var found = List<Split>()
   if not likelihood.is_noiseless(fit) {
     ratios = [0.0] + grid_ratios
-    found += hollows(fit, ratios.map(routine => ratios.map(judge => [routine, judge, 1.0])))
+    found += promising(fit, ratios.map(routine => ratios.map(judge => [routine, judge, 1.0])))
   }
 
   if fit.residual_squares == 0.0 {
-    found += hollows(fit, [grid_ratios.map(routine => [routine, 1.0, 0.0])])
+    found += promising(fit, [grid_ratios.map(routine => [routine, 1.0, 0.0])])
   } else {
     found.push(least_squares_split(fit))
   }
@@ -61,16 +65,17 @@ fn starts(fit: AdditiveFit) -> List<Split> {
   found
 }
 
-// Returns the splits that no neighbor in the grid beats.
-fn hollows(fit: AdditiveFit, grid: [List<Split>]) -> List<Split> {
+// Returns the splits that no neighbor in the grid beats, and those that are nearly its best.
+fn promising(fit: AdditiveFit, grid: [List<Split>]) -> List<Split> {
   deviances = grid.map(row => row.map(split => descent.point_at(fit, split).deviance))
+  lowest = deviances.flat_map(row => row).min_by(each => each) else panic("a grid isn't empty")
   var found = List<Split>()
   for i, row in deviances {
     for k, deviance in row {
       is_beaten = deviances[max(i - 1, 0)..min(i + 2, deviances.size)].any(
         near => near[max(k - 1, 0)..min(k + 2, near.size)].any(other => other < deviance)
       )
-      if not is_beaten { found.push(grid[i][k]) }
+      if not is_beaten or deviance <= lowest + near_best { found.push(grid[i][k]) }
     }
   }
 

@@ -53,3 +53,13 @@ test "a start whose variances are mere rounding doesn't wander" {
   found = best_split(AdditiveFit(meet_of("A0=9.2 B1=9.1 B1=9.3 A2=9.2")), 200)
   expect found.best.split[0] == 0.0 and found.best.split[1] == 0.0
 }
+
+test "two peaks in one hollow of the grid are both found" {
+  fit = AdditiveFit(meet_of("A0=3 C0=1 C1=1 A0=2 A2=4 D2=4 B1=0"))
+  expect best_split(fit, 200).best.deviance < descent.point_at(fit, [52.0, 3.2, 12.3]).deviance
+  expect best_split(AdditiveFit(meet_of("B1=1 A1=1 A2=0 C0=2 B2=1")), 200).rival is not none
+}
+
+test "a flat ridge of best fits is reported as a tie" {
+  expect best_split(AdditiveFit(meet_of("A3=1 B5=1 A2=3 A5=2")), 200).rival is not none
+}
