@@ -1,3 +1,4 @@
+import random
 import ./meets { Row, meet_from, meet_of }
 import ./textbook
 
@@ -61,10 +62,7 @@ test "scores that differ only between separate groups are refused" {
 }
 
 // Checks the answer with the textbook's formula alone: no split near it or far from it does better.
-test "no other variances have a higher likelihood" (first: [Row; 4], rest: List<Row>) {
-  meet = meet_from(first[..] + rest.first_items(8))
-  if separation.refusal(meet.assignments()) is not none { return }
-  found = estimate(meet, 200) catch AmbiguousScores(_) { return }
+fn expect_highest_likelihood(meet: Meet, found: Estimate) {
   log_likelihood = found.log_likelihood else return
   [routine, judge, noise] = found.variances
   best = textbook.evaluate(meet, routine, judge, noise) else panic("the best fit isn't singular")
@@ -88,4 +86,28 @@ test "no other variances have a higher likelihood" (first: [Row; 4], rest: List<
       }
     }
   }
+}
+
+test "no other variances have a higher likelihood" (first: [Row; 4], rest: List<Row>) {
+  meet = meet_from(first[..] + rest.first_items(8))
+  if separation.refusal(meet.assignments()) is not none { return }
+  found = estimate(meet, 200) catch AmbiguousScores(_) { return }
+  expect_highest_likelihood(meet, found)
+}
+
+test "nor do they in a meet with uneven panels" {
+  var rng = random.new(each(1, 2, 3)), text = "judge,routine,score\n"
+  severities = List.filled_by(7, _ => 0.2 * rng.normal())
+  for routine in 0..12 {
+    quality = 13.0 + 0.8 * rng.normal()
+    for judge in rng.sample([0, 1, 2, 3, 4, 5, 6], rng.between(1, 6)) {
+      points = quality - severities[judge] + 0.15 * rng.normal()
+      text.add("{judge},{routine},{points.to_fixed(2)}\n")
+    }
+  }
+
+  meet = scores.parse(text)
+  found = estimate(meet, 200)
+  expect found.log_likelihood is not none
+  expect_highest_likelihood(meet, found)
 }

@@ -1,0 +1,53 @@
+#!/usr/bin/env python3
+# Runs the built program, $PROGRAM, on meets that are far larger than real ones.
+import os
+import random
+import subprocess
+from statistics import fmean, variance
+
+rng = random.Random(1)
+
+
+def variances(rows):
+    text = "judge,routine,score\n" + "".join(f"{j},{r},{y}\n" for j, r, y in rows)
+    report = subprocess.run(
+        [os.environ["PROGRAM"], "-"], input=text, stdout=subprocess.PIPE, text=True, check=True
+    ).stdout
+    return [float(line.split()[1]) for line in report.splitlines()[3:6]]
+
+
+def expect_near(found, expected, fraction):
+    for one, other in zip(found, expected):
+        assert abs(one - other) <= fraction * other, f"found {found}, but expected {expected}"
+
+
+def simulate(panels, judge_count):
+    severities = [rng.gauss(0, 0.2) for _ in range(judge_count)]
+    qualities = [rng.gauss(13, 0.8) for _ in panels]
+    rows = [
+        (judge, routine, round(qualities[routine] - severities[judge] + rng.gauss(0, 0.15), 3))
+        for routine, panel in enumerate(panels)
+        for judge in panel
+    ]
+    return rows, [variance(qualities), variance(severities), 0.15**2]
+
+
+# When everyone scores everything, the estimates are those of the analysis of variance.
+routines, judges = 5000, 20
+rows, _ = simulate([range(judges)] * routines, judges)
+points = [y for _, _, y in rows]
+routine_means = [fmean(points[r * judges : (r + 1) * judges]) for r in range(routines)]
+judge_means = [fmean(points[j::judges]) for j in range(judges)]
+mean = fmean(points)
+squares = sum((y - routine_means[r] - judge_means[j] + mean) ** 2 for j, r, y in rows)
+noise = squares / ((routines - 1) * (judges - 1))
+exact = [variance(routine_means) - noise / judges, variance(judge_means) - noise / routines, noise]
+expect_near(variances(rows), exact, 1e-4)
+
+# With uneven panels there's no formula, but the estimates are close to what was simulated.
+rows, simulated = simulate([rng.sample(range(100), rng.randint(1, 7)) for _ in range(20000)], 100)
+expect_near(variances(rows), simulated, 0.03)
+
+# Each judge overlaps only with the next few, so the elimination has to stay sparse.
+rows, simulated = simulate([range(r, r + 4) for r in range(10000)], 10003)
+expect_near(variances(rows), simulated, 0.05)
