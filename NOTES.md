@@ -18,3 +18,13 @@
    can, I'm not refused for my assignments.
 5. A fit that hasn't converged is never shown as an answer.
 6. Every score in my file is counted, or I'm told which line is wrong.
+
+## Other rules
+- A blank score is an error, and isn't skipped.
+- A score is 0, or has a size from 1e-100 to 1e100, so that every variance fits in a float.
+- Scores count as fitting exactly if they miss by no more than about 1e-15 of the largest score.
+- If every score is the same, all three variances are boundary estimates, and have no shares.
+- If scores differ only between groups that share no judge and no routine, either routines or judges
+  could explain them exactly, so the meet is refused even though its assignments are separable.
+- Other meets with such separate groups are fitted with one common mean, and the report says so.
+- A variance so small that it adds less than the tolerance to the likelihood may be reported as zero.
