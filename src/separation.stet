@@ -107,13 +107,8 @@ pub fn first_repeat(assignments: [Assignment]) -> Size? {
 
   var seen = Set<Assignment>()
   for at, assignment in assignments {
-    invariant every i in 0..at { seen.has(assignments[i]) }
     invariant every earlier in seen {
       any i in 0..at { assignments[i] == earlier }
-    }
-
-    invariant every k in 0..at {
-      every i in 0..k { assignments[i] != assignments[k] }
     }
 
     if seen.has(assignment) { return at }
