@@ -101,8 +101,9 @@ fn derivatives(fit: AdditiveFit, split: Split, free: [Int; 2]) -> ([F64; 2], [[F
 fn downhill(slope: F64, curvature: F64) -> F64 {
   length = if slope == 0.0 { 0.0 } else { min(slope.abs() / curvature.abs(), max_log_step) }
 
-  // In a symmetric meet, a start can be exactly on a crest, where there's no slope to follow.
-  is_on_crest = curvature < -1e-6 and length < 1e-9
+  // In a symmetric meet, a start can be exactly on a crest, or on a spot with no curvature at all,
+  // where there's no slope to follow.
+  is_on_crest = curvature <= 0.0 and length < 1e-9
   (if is_on_crest { crest_log_step } else { length }).copysign(-slope)
 }
 

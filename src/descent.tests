@@ -49,3 +49,14 @@ test "a descent that starts exactly on a saddle gets off it" {
   expect found.outcome == :converged
   expect found.end.deviance < point_at(fit, [1.0, 1.0, 0.0]).deviance - 1e-4
 }
+
+test "a descent that starts where there's no slope and no curvature still converges" {
+  words = each(
+    "D1=12 C4=13 B4=13 A0=10 D0=11 E3=12 B2=13",
+    "A1=5 C0=4 E3=2 C0=4 A4=4 F1=6",
+    "B0=2 A1=4 B1=3 A1=4 C2=4 D4=6",
+  )
+  found = descend(AdditiveFit(meet_of(words)), [1.0, 1.0, 0.0], 200)
+  expect found.outcome == :converged
+  expect (found.end.split[0] / found.end.split[1]).is_near(1.0, 1e-2)
+}
