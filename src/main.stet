@@ -72,8 +72,8 @@ fn fit(meet: Meet, max_iterations: Iterations) -> Estimate {
 }
 
 fn run(options: Options) {
-  // Nothing is printed unless the fit succeeded.
-  claim before io.with_stdout(_) { estimate.estimate returned _ }
+  // Nothing is printed unless the fit succeeded, and no descent was left unconverged on the way.
+  claim before io.with_stdout(_) { estimate.estimate returned _ and search.all_converged() }
   claim never uses Stdout except [io.with_stdout]
 
   meet = read_meet(options.file)

@@ -20,13 +20,29 @@ pub type NotConverged = out_of_iterations | stalled
 // `rival` is a different split that fits just as well.
 pub data Found { best: Point, rival: Point? }
 
-// Fails unless every descent converges, since one that didn't might have led to a better fit.
+// Has every descent so far converged?
+pub spec fn all_converged() -> Bool {
+  every descent.descend returned reached { reached.outcome is :converged }
+}
+
 pub fn best_split(fit: AdditiveFit, max_iterations: Int) -> Found {
+  claim succeeds == all_converged()
   claim if succeeds { descent.is_converged(fit, result.best) }
   claim if succeeds and result.rival is some(rival) { descent.is_converged(fit, rival) }
 
+  best_of(fit, descend_from_each(fit, starts(fit), max_iterations))
+}
+
+// Fails unless every descent converges, since one that didn't might have led to a better fit.
+fn descend_from_each(fit: AdditiveFit, splits: [Split], max_iterations: Int) -> List<Point> {
+  claim succeeds == all_converged()
+  claim if succeeds { result.size == splits.size }
+  claim if succeeds {
+    every end in result { descent.is_converged(fit, end) }
+  }
+
   var ends = List<Point>()
-  for start in starts(fit) {
+  for start in splits {
     invariant every end in ends { descent.is_converged(fit, end) }
 
     reached = descent.descend(fit, start, max_iterations)
@@ -35,6 +51,16 @@ pub fn best_split(fit: AdditiveFit, max_iterations: Int) -> Found {
       :out_of_iterations => fail NotConverged.out_of_iterations
       :stalled => fail NotConverged.stalled
     }
+  }
+
+  ends
+}
+
+// Of the ends that tie for the lowest deviance, the best is the one with the most zeros.
+fn best_of(fit: AdditiveFit, ends: [Point]) -> Found {
+  claim any end in ends { identical(end, result.best) }
+  claim if result.rival is some(rival) {
+    any end in ends { identical(end, rival) }
   }
 
   lowest = ends.min_by(end => end.deviance) else panic("a grid has a lowest point")

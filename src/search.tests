@@ -63,3 +63,33 @@ test "two peaks in one hollow of the grid are both found" {
 test "a flat ridge of best fits is reported as a tie" {
   expect best_split(AdditiveFit(meet_of("A3=1 B5=1 A2=3 A5=2")), 200).rival is not none
 }
+
+test "one descent that stalls fails the search, though the others converge" {
+  fit = AdditiveFit(meet_of("A1=9 B1=8 A2=7 B2=4 A3=5 B3=3"))
+  var splits: List<Split> = [[1.0, 1.0, 1.0], [5.0, 2.0, 0.5]]
+  expect descend_from_each(fit, splits, 200).size == 2
+
+  // No step can improve on a deviance that's NaN.
+  splits.insert(each(0..=2), [1.0, F64.nan(), 1.0])
+  expect descend_from_each(fit, splits, 200) fails :stalled
+}
+
+test "so does one that runs out of steps" {
+  fit = AdditiveFit(meet_of("A1=9 B1=8 A2=7 B2=4 A3=5 B3=3"))
+  var splits: List<Split> = [[5.0, 5.5 / 3.0, 0.5]]
+  expect descend_from_each(fit, splits, 1).size == 1
+  splits.insert(each(0, 1), [1.0, 1.0, 1.0])
+  expect descend_from_each(fit, splits, 1) fails :out_of_iterations
+}
+
+test "the lowest end is chosen, a tie goes to a boundary, and only a tie is a rival" {
+  fit = AdditiveFit(meet_of("A1=9 B1=8 A2=7 B2=4"))
+  inside = Point { split: [1.0, 1.0, 1.0], deviance: 5.0 }
+  rescaled = Point { split: [2.0, 2.0, 2.001], deviance: 5.0 }
+  tied = Point { split: [1.0, 0.0, 1.0], deviance: 5.0 + 1e-12 }
+  worse = Point { split: [0.0, 0.0, 1.0], deviance: 5.0 + 1e-8 }
+  expect best_of(fit, [worse, inside, worse]) == Found { best: inside, rival: none }
+  expect best_of(fit, [inside, rescaled]).rival is none
+  expect best_of(fit, [worse, inside, tied]) == Found { best: tied, rival: inside }
+  expect best_of(fit, [tied, worse, inside]) == Found { best: tied, rival: inside }
+}
