@@ -27,6 +27,7 @@ pub type AmbiguousScores {}
 
 pub fn estimate(meet: Meet, max_iterations: Int) -> Estimate {
   claim (fails separation.Refusal) == (separation.refusal(meet.assignments()) is not none)
+  claim if fails separation.Refusal(reason) { separation.is_true_of(reason, meet.assignments()) }
 
   if separation.refusal(meet.assignments()) is some(reason) { fail reason }
 

@@ -54,6 +54,32 @@ test "judges who each score one routine of their own are refused, with the reaso
   })
 }
 
+test "the other refusals say what's missing, and what would help" with scenarios {
+  (rows, reason) = each(
+    ("", "the file has no scores."),
+    (
+      "A,1,9\nA,2,7\nA,2,8\n",
+      "there's only one judge, so nobody's severity can be compared with another's. Add scores from other judges.",
+    ),
+    (
+      "A,1,9\nB,1,7\nB,1,8\n",
+      "there's only one routine, so nothing shows how much routines differ. Add scores for other routines.",
+    ),
+    (
+      "A,1,9\nA,2,7\nB,3,8\n",
+      "each routine has just one score, so differences between routines can't be told from noise. Have some routines scored by more than one judge.",
+    ),
+    (
+      "A,1,9\nB,1,7\nC,2,8\n",
+      "each judge gives just one score, so a judge's severity can't be told from noise. Have some judges score more than one routine.",
+    ),
+  )
+  with_tool(() => {
+    expect run_command("-", input: "{header}{rows}")
+      == failure(1, "can't separate the effects: {reason}")
+  })
+}
+
 test "a variance at zero is called a boundary estimate" with scenarios {
   input = "{header}Ann,1,9\nBo,1,8\nAnn,2,6\nBo,2,7\nAnn,3,3\nBo,3,3\n"
   expected = """

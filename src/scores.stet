@@ -23,7 +23,12 @@ pub table Problem | message: Str {
 
 pub data BadLine { line: Size, problem: Problem }
 
-pub fn Meet.assignments(self) -> List<Assignment> { @scores.map(score => score.assignment) }
+pub fn Meet.assignments(self) -> List<Assignment> {
+  claim result.size == @scores.size
+  claim every at, score in @scores { result[at] == score.assignment }
+
+  @scores.map(score => score.assignment)
+}
 
 pub fn parse(text: Str) -> Meet {
   separator = csv.guess_separator(text)

@@ -40,9 +40,28 @@ spec fn kinds_of_pairs(assignments: [Assignment]) -> Int {
     + (if has_pair(assignments, false, false) { 1 } else { 0 })
 }
 
+// What each reason's explanation says about the assignments.
+pub spec fn is_true_of(reason: Refusal, assignments: [Assignment]) -> Bool {
+  (assignments.is_empty() == (reason is :no_scores)) and every k in 0..assignments.size {
+    every i in 0..k {
+      same_judge = assignments[i].judge == assignments[k].judge
+      same_routine = assignments[i].routine == assignments[k].routine
+      match reason {
+        :no_scores => false
+        :one_judge => same_judge
+        :one_routine => same_routine
+        :judges_tied_to_routines => same_judge == same_routine
+        :one_score_per_routine => not same_routine
+        :one_score_per_judge => not same_judge
+      }
+    }
+  }
+}
+
 // Returns why the assignments can't separate the variances, or none if they can.
 pub fn refusal(assignments: [Assignment]) -> Refusal? {
   claim (result is none) == (kinds_of_pairs(assignments) >= 3)
+  claim if result is some(reason) { is_true_of(reason, assignments) }
 
   first = assignments.first() else return :no_scores
   if assignments.all(other => other.judge == first.judge) { return :one_judge }
@@ -104,6 +123,11 @@ fn has_shared_judge(assignments: [Assignment]) -> Bool {
 // Returns the position of the first score whose judge has already scored its routine.
 pub fn first_repeat(assignments: [Assignment]) -> Size? {
   claim (result is not none) == has_pair(assignments, true, true)
+  claim if result is some(at) {
+    at < assignments.size and assignments[..at].has(assignments[at])
+  }
+
+  claim if result is some(at) { not has_pair(assignments[..at], true, true) }
 
   var seen = Set<Assignment>()
   for at, assignment in assignments {
