@@ -9,6 +9,8 @@ import ./separation
 
 const page_width = 80.0
 
+type Note = boundary(Source) | exact_fit | tie(Variances) | groups(count: Size) | repeat(line: Size)
+
 table label(source: Source) -> Str {
   :routine => "Routines"
   :judge   => "Judges"
@@ -21,7 +23,7 @@ pub fn text(meet: Meet, found: Estimate) -> Text {
   table = unicode.format_table(rows(found.variances), [:left, :right, :right, :right])
   var page = "{counts}\n\n{table}\n{mean_line(found)}\n{fit_line(found)}\n"
   for note in notes(meet, found) {
-    lines = wrapping.at_spaces(note, page_width, word => F64(word.size))
+    lines = wrapping.at_spaces(note.wording(), page_width, word => F64(word.size))
     page.add("\n{lines.join("\n")}\n")
   }
 
@@ -32,6 +34,13 @@ fn rows(variances: Variances) -> List<List<Text>> {
   // Each source's row has the words "boundary estimate" after it exactly if its variance is 0.
   claim every source in 0..3 {
     (result[source + 1].last() == "boundary estimate") == (variances[source] == 0.0)
+  }
+
+  // And the numbers beside its name are its own variance and standard deviation.
+  claim result[1][0] == "Routines" and result[2][0] == "Judges" and result[3][0] == "Noise"
+  claim every source in 0..3 {
+    result[source + 1][1] == number(variances[source])
+      and result[source + 1][2] == number(variances[source].sqrt())
   }
 
   total = variances[0] + variances[1] + variances[2]
@@ -50,7 +59,13 @@ fn source_row(source: Source, variance: Variance, total: F64) -> List<Text> {
 }
 
 // Significant digits, so that a small variance never looks like 0.
-fn number(value: F64) -> Text { printf.format_double(value, 'g', 5) }
+fn number(value: F64) -> Text {
+  tested claim if 0.0 <= value <= 1e300 {
+    result.to_float() is some(shown) and (shown - value).abs() <= 5.1e-5 * value
+  }
+
+  printf.format_double(value, 'g', 5)
+}
 
 fn share(variance: F64, total: F64) -> Text {
   if total == 0.0 { return "-" }
@@ -73,45 +88,47 @@ fn fit_line(found: Estimate) -> Text {
   }
 }
 
-fn notes(meet: Meet, found: Estimate) -> List<Text> {
-  var all = List<Text>()
+fn notes(meet: Meet, found: Estimate) -> List<Note> {
+  claim every source: Source {
+    result.has(:boundary(source)) == (found.variances[Int(source)] == 0.0)
+  }
+
+  // A tie is always pointed out, with the rival's variances, and never otherwise.
+  claim result.any(note => note is :tie(_)) == (found.rival is not none)
+  claim every note in result {
+    if note is :tie(rival) { found.rival == rival }
+  }
+
+  var all = List<Note>()
   for source in Source.all {
-    if found.variances[Int(source)] != 0.0 { continue }
-    all.push(
-      "The {source.name} variance is a boundary estimate: the best fit puts it at zero, the "
-        + "lowest value allowed. That doesn't show that the true variance is zero."
-    )
+    if found.variances[Int(source)] == 0.0 { all.push(:boundary(source)) }
   }
 
-  if found.log_likelihood is none {
-    all.push(
-      "Routines and judges account for these scores with nothing left over, which is rare in "
-        + "real judging. Check that no scores were copied or worked out from others. The estimates "
-        + "are the limit of the fit as the noise goes to zero."
-    )
-  }
-
-  if found.rival is some(rival) {
-    all.push(
-      "Warning: a different split fits these scores just as well, with variances of "
-        + "{number(rival[0])} for routines, {number(rival[1])} for judges and {number(rival[2])} for "
-        + "noise. It takes more scores to choose between them."
-    )
-  }
-
-  if found.group_count > 1 {
-    all.push(
-      "The judges form {found.group_count} groups with no routine in common. The fit assumes "
-        + "that every group has the same mean and the same variances."
-    )
-  }
-
+  if found.log_likelihood is none { all.push(:exact_fit) }
+  if found.rival is some(rival) { all.push(:tie(rival)) }
+  if found.group_count > 1 { all.push(:groups(found.group_count)) }
   if separation.first_repeat(meet.assignments()) is some(at) {
-    all.push(
-      "Line {meet.scores[at].line} is the first on which a judge scores the same routine "
-        + "again. Every such row was counted as a separate score."
-    )
+    all.push(:repeat(meet.scores[at].line))
   }
 
   all
+}
+
+fn Note.wording(self) -> Text {
+  match self {
+    :boundary(source) =>
+      "The {source.name} variance is a boundary estimate: the best fit puts it at zero, the "
+        + "lowest value allowed. That doesn't show that the true variance is zero."
+    :exact_fit =>
+      "Routines and judges account for these scores with nothing left over, which is rare in "
+        + "real judging. Check that no scores were copied or worked out from others. The estimates "
+        + "are the limit of the fit as the noise goes to zero."
+    :tie(rival) => "Warning: a different split fits these scores just as well, with variances of "
+      + "{number(rival[0])} for routines, {number(rival[1])} for judges and {number(rival[2])} for "
+      + "noise. It takes more scores to choose between them."
+    :groups(count) => "The judges form {count} groups with no routine in common. The fit assumes "
+      + "that every group has the same mean and the same variances."
+    :repeat(line) => "Line {line} is the first on which a judge scores the same routine "
+      + "again. Every such row was counted as a separate score."
+  }
 }

@@ -30,3 +30,44 @@ test "a tie, separate groups and a repeated score are each pointed out" {
   expect report_of("A1=9 B1=8 A2=7 B2=4 C3=5 D3=3").contains("The judges form 2 groups")
   expect report_of("A1=9 B1=8 A2=7 B1=6 B2=4").contains("Line 5 is the first on which")
 }
+
+test "the tie warning gives the other split" {
+  page = report_of("B1=1 A1=1 A2=0 C0=2 B2=1")
+  expect page.contains("Routines 0.065724 0.25637 11.4% Judges 0.27815 0.5274 48.1%")
+  expect page.contains("0.27815 for routines, 0.065724 for judges and 0.23419 for noise")
+}
+
+// Reads the page as an official would, and compares it with the estimate.
+test "every mix of zeros is shown, marked and explained, at any scale" {
+  (marks, zeros) = each(
+    ("9 8 7 4 5 3", [false, false, false]),
+    ("9 3 8 4 10 2", [true, false, false]),
+    ("9 8 6 7 3 3", [false, true, false]),
+    ("9 8 7 6 4 3", [false, false, true]),
+    ("1 2 2 1 1 1", [true, true, false]),
+    ("9 8 9 8 9 8", [true, false, true]),
+    ("9 9 8 8 5 5", [false, true, true]),
+    ("9 9 9 9 9 9", [true, true, true]),
+  )
+  exponent = each(-99, -20, -4, 0, 7, 98)
+  cells = ["A1", "B1", "A2", "B2", "A3", "B3"]
+  points = marks.words().list()
+  meet = meet_of(List.filled_by(6, at => "{cells[at]}={points[at]}e{exponent}").join(" "))
+  found = estimate.estimate(meet, 200)
+  page = text(meet, found)
+
+  for at, (name, noun) in [("Routines", "routine"), ("Judges", "judge"), ("Noise", "noise")] {
+    variance = found.variances[at]
+    line = page.lines()[3 + at]
+    words = line.words().list()
+    expect (variance == 0.0) == zeros[at] and words[0] == name
+    expect reads_as(words[1], variance) and reads_as(words[2], variance.sqrt())
+    expect line.ends_with("  boundary estimate") == zeros[at]
+    expect page.count("The {noun} variance is a boundary estimate") == Int(zeros[at])
+  }
+}
+
+// A 0 has to match exactly.
+fn reads_as(word: Str, value: F64) -> Bool {
+  word.to_float() is some(shown) and shown.is_near(value, 5.1e-5 * value)
+}
