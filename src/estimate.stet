@@ -62,14 +62,19 @@ fn variances_at(fit: AdditiveFit, point: Point) -> Variances {
 // If the routine alone decides every score, or the judge alone does, the likelihood grows without
 // limit as the other two variances go to 0. There's nothing to search for: what remains is a simple
 // random sample, with one value for each routine or judge.
+//
+// That takes some evidence against the other source. If no judge scores two routines, judges can
+// match any scores that have no noise, however much the routines differ, and so the search has to
+// decide. The same goes if no routine has two judges.
 fn sole_source(meet: Meet, fit: AdditiveFit) -> Estimate? {
   rounding = fit.rounding * fit.unit
   by_routine = common_points(meet, rounding, assignment => assignment.routine)
   by_judge = common_points(meet, rounding, assignment => assignment.judge)
+  groups = fit.network.group_count()
   match (by_routine, by_judge) {
-    (none, none) => none
-    (some(sample), none) => from_sample(fit, :routine, sample)
-    (none, some(sample)) => from_sample(fit, :judge, sample)
+    (some(sample), none) if meet.judge_count > groups => from_sample(fit, :routine, sample)
+    (none, some(sample)) if meet.routine_count > groups => from_sample(fit, :judge, sample)
+    (none, _) | (_, none) => none
     (some(_), some(_)) => {
       // If every score is the same, the sample has one value, and all three variances are 0.
       sample = common_points(meet, rounding, _ => 0) else fail AmbiguousScores {}

@@ -51,6 +51,15 @@ test "scores that one source decides leave the others at 0" {
   expect estimate_of("A1=0 B1=0 A2=0").is_close_to([0.0, 0.0, 0.0])
 }
 
+test "exact repeats in a nested panel leave both routines and judges to be estimated" {
+  // Two judges of one routine differ by 1, so their variance is 1 / 2. Their mean is 1.5 from the
+  // other routine's score, so twice the routine variance is 1.5² - 1.5 / 2.
+  expect estimate_of("A0=1 A0=1 B0=2 C1=0").is_close_to([0.75, 0.5, 0.0])
+  expect estimate_of("A0=1 A0=1 A1=2 B2=0").is_close_to([0.5, 0.75, 0.0])
+  expect estimate_of("A0=1 A0=1 B0=3 C1=2").is_close_to([0.0, 1.0, 0.0])
+  expect estimate_of("A0=1 A0=1 A1=3 B2=2").is_close_to([1.0, 0.0, 0.0])
+}
+
 test "an exact fit is the limit of fits with less and less noise" {
   exact = estimate_of("A1=9 B1=8 C1=6 A2=7 B2=6 B3=2 D4=5 E4=7")
   expect estimate_of("A1=9 B1=8.00000001 C1=6 A2=7 B2=6 B3=2 D4=5 E4=7").variances[0]
