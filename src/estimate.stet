@@ -29,6 +29,14 @@ pub fn estimate(meet: Meet, max_iterations: Int) -> Estimate {
   claim (fails separation.Refusal) == (separation.refusal(meet.assignments()) is not none)
   claim if fails separation.Refusal(reason) { separation.is_true_of(reason, meet.assignments()) }
 
+  // Unless a formula gave the answer, it's the split that the search found.
+  claim if succeeds {
+    (any sole_source returned some(exact) { identical(result, exact) })
+      or (any search.best_split(fit, _) returned found {
+        identical(result.variances, variances_at(fit, found.best))
+      })
+  }
+
   if separation.refusal(meet.assignments()) is some(reason) { fail reason }
 
   fit = AdditiveFit(meet)
@@ -41,6 +49,8 @@ pub fn estimate(meet: Meet, max_iterations: Int) -> Estimate {
 fn from_search(fit: AdditiveFit, best: Point, rival: Point?) -> Estimate {
   proved require descent.is_converged(fit, best)
   proved require if rival is some(other) { descent.is_converged(fit, other) }
+  claim identical(result.variances, variances_at(fit, best))
+  claim identical(result.rival, rival.map(other => variances_at(fit, other)))
 
   at_best = likelihood.evaluate(fit, best.split)
   deviance = at_best.deviance + 2.0 * F64(likelihood.contrast_count(fit)) * fit.unit.ln()

@@ -70,12 +70,24 @@ test "scores that differ only between separate groups are refused" {
   expect estimate_of("A1=9 B1=9 A2=9 C3=7 D3=7") fails AmbiguousScores {}
 }
 
+fn expect_same_mean(found: Estimate, expected: textbook.Textbook, fraction: F64) {
+  error = expected.mean_variance.sqrt()
+  expect found.mean.is_near(expected.mean, fraction * error)
+  expect found.mean_error.is_near(error, fraction * error)
+}
+
 // Checks the answer with the textbook's formula alone: no split near it or far from it does better.
 fn expect_highest_likelihood(meet: Meet, found: Estimate) {
   log_likelihood = found.log_likelihood else return
   [routine, judge, noise] = found.variances
   best = textbook.evaluate(meet, routine, judge, noise) else panic("the best fit isn't singular")
   expect best.deviance.is_near(-2.0 * log_likelihood, 1e-7)
+  expect_same_mean(found, best, 1e-7)
+  if found.rival is some(rival) {
+    tied = textbook.evaluate(meet, rival[0], rival[1], rival[2]) else panic("nor is its rival")
+    expect tied.deviance.is_near(best.deviance, 1e-7)
+    expect [0, 1, 2].any(at => not rival[at].is_near(found.variances[at], 1e-3 * rival[at]))
+  }
 
   total = routine + judge + noise
   choices = found.variances.map(variance => [
@@ -119,4 +131,70 @@ test "nor do they in a meet with uneven panels" {
   found = estimate(meet, 200)
   expect found.log_likelihood is not none
   expect_highest_likelihood(meet, found)
+}
+
+test "a rival is a different split with the same likelihood" {
+  meet = meet_of(
+    each("A4=0 C3=0 E0=1 D0=2 A3=1 E2=2", "B1=1 A1=1 A2=0 C0=2 B2=1", "A3=1 B5=1 A2=3 A5=2")
+  )
+  found = estimate(meet, 200)
+  expect found.rival is not none and found.log_likelihood is not none
+  expect_highest_likelihood(meet, found)
+}
+
+test "if one source decides every score, each routine or judge counts once toward the mean" {
+  found = estimate_of(each("A1=9 B1=9 C1=9 A2=8 B3=4", "A1=9 A2=9 A3=9 B1=8 C2=4"))
+  expect found.mean == 7.0
+  expect found.mean_error.is_near((7.0 / 3.0).sqrt(), 1e-12)
+}
+
+type Level = Int where 0 <= it <= 5
+
+// The textbook's formula needs some noise, so it's given a trace of it.
+test "an exact fit is the textbook's best as the noise vanishes" (
+  first: [Row; 4],
+  rest: List<Row>,
+  qualities: [Level; 4],
+  leniencies: [Level; 4],
+) {
+  (routine_weight, judge_weight) = each((1, 1), (1, 0), (0, 1))
+  meet = meet_from((first[..] + rest.first_items(8)).map(row => Row {
+    ..row,
+    points: routine_weight * qualities[row.routine] + judge_weight * leniencies[row.judge],
+  }))
+
+  if separation.refusal(meet.assignments()) is not none { return }
+  found = estimate(meet, 200) catch AmbiguousScores(_) { return }
+  [routine, judge, noise] = found.variances
+  if found.log_likelihood is not none or routine + judge == 0.0 { return }
+
+  expect noise == 0.0
+  trace_of_noise = 1e-8 * (routine + judge)
+  best = textbook.evaluate(meet, routine, judge, trace_of_noise) else panic("there's noise")
+  expect_same_mean(found, best, 1e-4)
+  for a in [routine * 0.01, routine * 0.98, routine, routine * 1.02, routine + judge] {
+    for b in [judge * 0.01, judge * 0.98, judge, judge * 1.02, routine + judge] {
+      other = textbook.evaluate(meet, a, b, trace_of_noise) else panic("there's noise")
+      expect other.deviance >= best.deviance - 1e-5
+    }
+  }
+}
+
+test "a lower limit on the steps gives the same answer, or none" {
+  meet = meet_of(
+    each(
+      "A1=9 B1=8 A2=6 B2=7 A3=3 B3=3",
+      "A1=9.1 B1=9.3 A2=8.1 B2=8.3 A3=7.1 B3=7.3",
+      "C4=-0.5 F1=20.2 A2=0.2 D4=0.1 E0=0.4 D5=-1.9",
+    )
+  )
+  answer = estimate(meet, 200)
+  var answered = 0
+  for limit in 1..=30 {
+    found = estimate(meet, limit) catch search.NotConverged(_) { continue }
+    expect found == answer
+    answered += 1
+  }
+
+  expect 0 < answered < 30
 }
