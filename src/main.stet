@@ -35,8 +35,7 @@ fn bad_input(message: Str) -> Failure { Failure { exit: :bad_input, message } }
 
 fn read_meet(file: cli.FileOrDash) -> Meet {
   bytes = io.reader_or_stdin(file.path()).read_all() catch e { fail bad_input("{e}") }
-  text = bytes.utf8() else fail bad_input("the file isn't UTF-8 text")
-  scores.parse(text) catch e {
+  scores.parse(scores.decode(bytes)) catch e {
     match e {
       scores.BadLine(bad) => fail bad_input("line {bad.line}: {bad.problem.message}")
       csv.ParseError(bad) => fail bad_input("line {bad.line}: {bad.kind.message()}")

@@ -129,7 +129,7 @@ test "input that can't be read exits with 2" with scenarios {
     expect run_command("-", input: "{header}Ann,\"vault,9")
       == failure(2, "line 2: a quote isn't closed")
     write_file("latin.csv", [u8(0xe9)])
-    expect run_command("latin.csv") == failure(2, "the file isn't UTF-8 text")
+    expect run_command("latin.csv") == failure(2, "line 1: the file isn't UTF-8 text")
     expect run_command("").exit_code == 2
   })
 }

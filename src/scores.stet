@@ -13,6 +13,7 @@ pub data Score { assignment: Assignment, points: Points, line: Size }
 pub data Meet { judge_count: Size, routine_count: Size, scores: List<Score> }
 
 pub table Problem | message: Str {
+  not_utf8        | "the file isn't UTF-8 text"
   bad_header      | "the first row must name the columns judge, routine and score"
   no_judge        | "the judge is blank"
   no_routine      | "the routine is blank"
@@ -28,6 +29,16 @@ pub fn Meet.assignments(self) -> List<Assignment> {
   claim every at, score in @scores { result[at] == score.assignment }
 
   @scores.map(score => score.assignment)
+}
+
+pub fn decode(bytes: [u8]) -> Str {
+  claim succeeds == (bytes.utf8() is not none)
+  claim if succeeds { result.bytes == bytes }
+
+  if bytes.utf8() is some(text) { return text }
+  at = bytes.split('\n').list().find_where(line => line.utf8() is none)
+    else panic("lines of UTF-8 join into UTF-8")
+  fail BadLine { line: at + 1, problem: :not_utf8 }
 }
 
 pub fn parse(text: Str) -> Meet {

@@ -42,6 +42,12 @@ test "a bad row is refused with its line" {
   }
 }
 
+test "a name in another encoding is refused with its line" {
+  input =
+    concat(["judge,routine,score\r\nZoë,vault,9\r\n\r\nZo", [u8(0xeb)], each("", ",beam,8\n")])
+  expect decode(input) fails BadLine { line: 4, problem: :not_utf8 }
+}
+
 type Name = Int where 0 <= it <= 3
 
 test "every row that's written is read back" (rows: List<(Name, Name, i16)>) {
