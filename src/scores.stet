@@ -88,5 +88,12 @@ fn parse_points(cell: Str, separator: csv.Separator) -> Points {
 
   // Spreadsheets separate cells by semicolons in the countries that write a decimal comma.
   number = if separator == ';' { written.replace(",", ".").to_float() } else { written.to_float() }
-  Points.of(number else fail Problem.not_a_number) else fail Problem.out_of_range
+  value = number else fail Problem.not_a_number
+
+  // A number that's too small for a float is read as 0.
+  if value == 0.0 and written.lower_ascii().cut('e').0.bytes.any(byte => byte is '1'..='9') {
+    fail Problem.out_of_range
+  }
+
+  Points.of(value) else fail Problem.out_of_range
 }

@@ -36,10 +36,16 @@ test "a bad row is refused with its line" {
     problem: :not_a_number,
   }
 
-  expect parse("{start}Bo,vault,{each("2e100", "-1e-101")}") fails BadLine {
+  expect parse("{start}Bo,vault,{each("2e100", "-1e-101", "1e-999", "0.05E-400")}") fails BadLine {
     line: 4,
     problem: :out_of_range,
   }
+}
+
+test "zero and the ends of the range are scores" {
+  (written, points) =
+    each(("0", 0.0), ("-0.00", 0.0), ("0E-15", 0.0), ("1e-100", 1e-100), ("-1e100", -1e100))
+  expect rows_of("judge,routine,score\nAnn,vault,{written}") == [(0, 0, points)]
 }
 
 test "a name in another encoding is refused with its line" {
