@@ -9,6 +9,9 @@
   noise as a boundary estimate, and says so.
 - **What if two different splits fit equally well?** That happens in tiny, symmetric files. The
   report gives one, and warns of the other.
+- **May a quoted cell run over several lines?** CSV allows it, but two stray quotes, such as ditto
+  marks, would hide the scores between them. So such a row is refused if more than one of its lines
+  reads as a whole row with a score, and is otherwise one score.
 
 ## Rules that must always hold
 1. The variances that I'm shown are the ones with the highest restricted likelihood.

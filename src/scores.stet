@@ -15,6 +15,7 @@ pub data Meet { judge_count: Size, routine_count: Size, scores: List<Score> }
 pub table Problem | message: Str {
   not_utf8        | "the file isn't UTF-8 text"
   bad_header      | "the first row must name the columns judge, routine and score"
+  joined_rows     | "a quote here joins several rows into one. Write out any ditto marks"
   no_judge        | "the judge is blank"
   no_routine      | "the routine is blank"
   no_score        | "the score is blank. If none was given, leave the row out"
@@ -44,10 +45,14 @@ pub fn decode(bytes: [u8]) -> Str {
 pub fn parse(text: Str) -> Meet {
   separator = csv.guess_separator(text)
   var rows = csv.named_reader(text, separator)
+  header = rows.names
   rows.rename_columns(name => unicode.name_key(name))
   judge_column = find_column(rows, "judge")
   routine_column = find_column(rows, "routine")
   score_column = find_column(rows, "score")
+  if lines_with_scores(header, score_column, separator) > 0 {
+    fail BadLine { line: rows.line, problem: :joined_rows }
+  }
 
   var judges = Map<Text, Size>(), routines = Map<Text, Size>(), scores = List<Score>()
   while rows.next() {
@@ -55,6 +60,10 @@ pub fn parse(text: Str) -> Meet {
     if rows.row.all(cell => cell.is_blank()) { continue }
 
     line = rows.line
+    if lines_with_scores(rows.row, score_column, separator) > 1 {
+      fail BadLine { line, problem: :joined_rows }
+    }
+
     judge = number_of(edit judges, rows.row[judge_column])
       else fail BadLine { line, problem: :no_judge }
     routine = number_of(edit routines, rows.row[routine_column])
@@ -72,6 +81,22 @@ pub fn parse(text: Str) -> Meet {
 fn find_column(rows: csv.Reader, name: Str) -> Size {
   rows.names.find_where(heading => heading == name)
     else fail BadLine { line: rows.line, problem: :bad_header }
+}
+
+// Two stray quotes, such as ditto marks, make one valid cell of everything between them, and the
+// scores there would be lost. If a row has several lines, this counts those that read as a whole
+// row with a score. With a long name or note, that's at most one.
+fn lines_with_scores(cells: [Text], score_column: Size, separator: csv.Separator) -> Size {
+  if not cells.any(cell => cell.has('\n')) { return 0 }
+
+  between = "{Char(separator)}"
+  unquoted = cells.map(cell => if cell.has('\n') { copy cell } else { cell.replace(between, "") })
+  unquoted.join(between).lines().count(line => {
+    parts = line.split(separator).list()
+    if parts.size != cells.size { return false }
+    _ = parse_points(parts[score_column], separator) catch _ { return false }
+    true
+  })
 }
 
 // Gives a new name the next number. Returns none for a blank name.

@@ -48,6 +48,29 @@ test "zero and the ends of the range are scores" {
   expect rows_of("judge,routine,score\nAnn,vault,{written}") == [(0, 0, points)]
 }
 
+test "stray quotes can't hide a row" {
+  rows = each(
+    "\",beam,8,\n\",floor,7,",
+    "Bo,\",8,\r\n\r\nCy,\",7,\"fell, twice\"",
+    "Bo,beam,8,\"fell\nCy,beam,7,\nDi,beam,6,step of 6\"",
+  )
+  expect parse("judge,routine,score,note\nAnn,vault,9,\n{rows}\n") fails BadLine {
+    line: 3,
+    problem: :joined_rows,
+  }
+
+  expect parse("judge,routine,score,\"\nAnn,vault,9,\"\n") fails BadLine {
+    line: 1,
+    problem: :joined_rows,
+  }
+}
+
+test "a name or a note may have several lines" {
+  text = "note,judge,routine,score\n\"fell\non 1, 2, 3\",Ann,\"Li,\nvault\",9\n\"a\nb\",Bo,beam,8\n,Bo,bars,7"
+  expect parse(text).scores.map(score => (score.line, score.points))
+    == [(2, 9.0), (5, 8.0), (7, 7.0)]
+}
+
 test "a name in another encoding is refused with its line" {
   input =
     concat(["judge,routine,score\r\nZoë,vault,9\r\n\r\nZo", [u8(0xeb)], each("", ",beam,8\n")])
