@@ -42,33 +42,79 @@ pub fn decode(bytes: [u8]) -> Str {
   fail BadLine { line: at + 1, problem: :not_utf8 }
 }
 
+spec fn is_empty_row(cells: [List<u8>]) -> Bool {
+  every cell in cells {
+    every code in utf8_chars(cell) { is_blank_char(code) }
+  }
+}
+
+// The cells of each row of some CSV text, apart from the rows that have nothing in them.
+spec fn filled_rows(text: [u8], separator: u8) -> List<List<List<u8>>> {
+  csv.table_of(text, separator).filter(cells => not is_empty_row(cells))
+}
+
+// How many rows a file has under its header, apart from those that have nothing in them.
+pub spec fn row_count(text: [u8], separator: u8) -> Int {
+  table = csv.table_of(csv.without_bom(text, true), separator)
+  if table.is_empty() { 0 } else { table[1..].count(cells => not is_empty_row(cells)) }
+}
+
 pub fn parse(text: Str) -> Meet {
+  claim if succeeds {
+    result.scores.size == row_count(text, csv.guess_separator(text))
+  }
+
   separator = csv.guess_separator(text)
   var rows = csv.named_reader(text, separator)
+  proof csv.table_splits_at_first_record(rows.names, csv.without_bom(text, true), separator)
+  layout = read_header(edit rows, separator)
+  read_scores(edit rows, layout)
+}
+
+// The positions of the three columns, and what separates the cells.
+data Layout { judge: Size, routine: Size, score: Size, separator: csv.Separator }
+
+fn read_header(edit rows: csv.Reader, separator: csv.Separator) -> Layout {
+  claim rows.remaining() == (old rows).remaining()
+  claim rows.separator_byte() == (old rows).separator_byte()
+    and rows.is_exact() == (old rows).is_exact()
+
   header = rows.names
   rows.rename_columns(name => unicode.name_key(name))
-  judge_column = find_column(rows, "judge")
-  routine_column = find_column(rows, "routine")
-  score_column = find_column(rows, "score")
-  if lines_with_scores(header, score_column, separator) > 0 {
+  layout = Layout {
+    judge: find_column(rows, "judge"),
+    routine: find_column(rows, "routine"),
+    score: find_column(rows, "score"),
+    separator,
+  }
+
+  if lines_with_scores(header, layout) > 0 {
     fail BadLine { line: rows.line, problem: :joined_rows }
   }
 
+  layout
+}
+
+fn read_scores(edit rows: csv.Reader, layout: Layout) -> Meet {
+  proved require rows.separator_byte() == layout.separator and not rows.is_exact()
+  spec filled = filled_rows((old rows).remaining(), layout.separator)
+  claim if succeeds { result.scores.size == filled.size }
+
   var judges = Map<Text, Size>(), routines = Map<Text, Size>(), scores = List<Score>()
   while rows.next() {
+    invariant rows.separator_byte() == layout.separator and not rows.is_exact()
+    invariant scores.size + filled_rows(rows.remaining(), layout.separator).size == filled.size
+
     // A spreadsheet writes an empty row as a line of separators.
     if rows.row.all(cell => cell.is_blank()) { continue }
 
     line = rows.line
-    if lines_with_scores(rows.row, score_column, separator) > 1 {
-      fail BadLine { line, problem: :joined_rows }
-    }
-
-    judge = number_of(edit judges, rows.row[judge_column])
+    if lines_with_scores(rows.row, layout) > 1 { fail BadLine { line, problem: :joined_rows } }
+    judge = number_of(edit judges, rows.row[layout.judge])
       else fail BadLine { line, problem: :no_judge }
-    routine = number_of(edit routines, rows.row[routine_column])
+    routine = number_of(edit routines, rows.row[layout.routine])
       else fail BadLine { line, problem: :no_routine }
-    points = parse_points(rows.row[score_column], separator) catch problem {
+    points = parse_points(rows.row[layout.score], layout.separator) catch problem {
       fail BadLine { line, problem }
     }
 
@@ -86,15 +132,15 @@ fn find_column(rows: csv.Reader, name: Str) -> Size {
 // Two stray quotes, such as ditto marks, make one valid cell of everything between them, and the
 // scores there would be lost. If a row has several lines, this counts those that read as a whole
 // row with a score. With a long name or note, that's at most one.
-fn lines_with_scores(cells: [Text], score_column: Size, separator: csv.Separator) -> Size {
+fn lines_with_scores(cells: [Text], layout: Layout) -> Size {
   if not cells.any(cell => cell.has('\n')) { return 0 }
 
-  between = "{Char(separator)}"
+  between = "{Char(layout.separator)}"
   unquoted = cells.map(cell => if cell.has('\n') { copy cell } else { cell.replace(between, "") })
   unquoted.join(between).lines().count(line => {
-    parts = line.split(separator).list()
+    parts = line.split(layout.separator).list()
     if parts.size != cells.size { return false }
-    _ = parse_points(parts[score_column], separator) catch _ { return false }
+    _ = parse_points(parts[layout.score], layout.separator) catch _ { return false }
     true
   })
 }
