@@ -50,6 +50,7 @@ spec fn is_empty_row(cells: [List<u8>]) -> Bool {
 
 // The cells of each row of some CSV text, apart from the rows that have nothing in them.
 spec fn filled_rows(text: [u8], separator: u8) -> List<List<List<u8>>> {
+  opaque
   csv.table_of(text, separator).filter(cells => not is_empty_row(cells))
 }
 
@@ -95,18 +96,47 @@ fn read_header(edit rows: csv.Reader, separator: csv.Separator) -> Layout {
   layout
 }
 
+spec fn has_points(cells: [List<u8>], layout: Layout, points: Points) -> Bool {
+  layout.score < cells.size
+    and cells[layout.score].size <= 1 << 48
+    and cells[layout.score].utf8() is some(cell)
+    and parse_points(cell, layout.separator) returns written
+    and written == points
+}
+
+spec fn has_problem(cells: [Text], layout: Layout, problem: Problem) -> Bool {
+  match problem {
+    :not_utf8 | :bad_header => false
+    :joined_rows => cells.any(cell => cell.has('\n'))
+    :no_judge => cells.get(layout.judge) is some(name) and unicode.name_key(name).is_empty()
+    :no_routine => cells.get(layout.routine) is some(name) and unicode.name_key(name).is_empty()
+    :no_score | :not_a_number | :out_of_range => cells.get(layout.score) is some(cell)
+      and parse_points(cell, layout.separator) fails found
+      and found == problem
+  }
+}
+
 fn read_scores(edit rows: csv.Reader, layout: Layout) -> Meet {
   proved require rows.separator_byte() == layout.separator and not rows.is_exact()
   spec filled = filled_rows((old rows).remaining(), layout.separator)
   claim if succeeds { result.scores.size == filled.size }
 
-  var judges = Map<Text, Size>(), routines = Map<Text, Size>(), scores = List<Score>()
-  while rows.next() {
-    invariant rows.separator_byte() == layout.separator and not rows.is_exact()
-    invariant scores.size + filled_rows(rows.remaining(), layout.separator).size == filled.size
+  // Each score has the number that's in its row.
+  claim if succeeds {
+    every at, score in result.scores { has_points(filled[at], layout, score.points) }
+  }
 
-    // A spreadsheet writes an empty row as a line of separators.
-    if rows.row.all(cell => cell.is_blank()) { continue }
+  // A refusal names the line of the row that was just read, and what it says of that row is true.
+  claim if fails BadLine(bad) {
+    bad.line == rows.line and has_problem(rows.row, layout, bad.problem)
+  }
+
+  var judges = Map<Text, Size>(), routines = Map<Text, Size>(), scores = List<Score>()
+  while next_filled_row(edit rows) {
+    invariant rows.separator_byte() == layout.separator and not rows.is_exact()
+    invariant scores.size <= filled.size
+    invariant filled[scores.size..] == filled_rows(rows.remaining(), layout.separator)
+    invariant every at, score in scores { has_points(filled[at], layout, score.points) }
 
     line = rows.line
     if lines_with_scores(rows.row, layout) > 1 { fail BadLine { line, problem: :joined_rows } }
@@ -122,6 +152,29 @@ fn read_scores(edit rows: csv.Reader, layout: Layout) -> Meet {
   }
 
   Meet { judge_count: judges.size, routine_count: routines.size, scores }
+}
+
+// A spreadsheet writes an empty row as a line of separators, which this skips.
+fn next_filled_row(edit rows: csv.Reader) -> Bool {
+  proved require not rows.is_exact()
+  spec separator = (old rows).separator_byte()
+  spec filled = filled_rows((old rows).remaining(), separator)
+  claim rows.separator_byte() == separator and not rows.is_exact()
+  claim if succeeds { result == not filled.is_empty() }
+  claim if succeeds and result {
+    rows.row.size == filled[0].size and every at, cell in rows.row { cell.bytes == filled[0][at] }
+  }
+
+  claim if succeeds and result { filled_rows(rows.remaining(), separator) == filled[1..] }
+
+  while rows.next() {
+    invariant rows.separator_byte() == separator and not rows.is_exact()
+    invariant filled_rows(rows.remaining(), separator) == filled
+
+    if not rows.row.all(cell => cell.is_blank()) { return true }
+  }
+
+  false
 }
 
 fn find_column(rows: csv.Reader, name: Str) -> Size {

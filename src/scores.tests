@@ -93,6 +93,43 @@ test "every row that's written is read back" (rows: List<(Name, Name, i16)>) {
   }
 }
 
+type Line = score(judge: Name, routine: Name, points: i8) | empty | separators | unscored | unnamed
+
+test "every score is counted on its line, or the first wrong line is named" (lines: List<Line>) {
+  (between, ending) = each((",", "\n"), (";", "\r\n"), ("\t", "\n"), ("|", "\n"))
+  var written: List<Text> = [["score", "note", "judge", "routine"].join(between)]
+  var expected = List<(Int, F64)>(), wrong = List<BadLine>()
+  for entry in lines {
+    line = written.size + 1
+    cells: List<Text> = match entry {
+      :score(judge, routine, points) => {
+        expected.push((line, F64(points)))
+        ["{points}", "", "J{judge}", "R{routine}"]
+      }
+      :empty => []
+      :separators => ["", " ", "", ""]
+      :unscored => {
+        wrong.push(BadLine { line, problem: :no_score })
+        ["", "", "J0", "R0"]
+      }
+      :unnamed => {
+        wrong.push(BadLine { line, problem: :no_judge })
+        ["9", "", "", ""]
+      }
+    }
+
+    written.push(cells.join(between))
+  }
+
+  meet = parse(written.join(ending)) catch BadLine(bad) {
+    expect wrong.first() == bad
+    return
+  }
+
+  expect wrong.is_empty()
+  expect meet.scores.map(score => (Int(score.line), F64(score.points))) == expected
+}
+
 test "damaged input is read or refused, and never panics" (position: u16, new_byte: u8?) {
   var input = copy "judge,routine,score\n\"A, B\",vault,9.5\r\nC,beam,-1e1\n".bytes
   index = Int(position) % input.size
