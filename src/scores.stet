@@ -65,6 +65,12 @@ pub fn parse(text: Str) -> Meet {
     result.scores.size == row_count(text, csv.guess_separator(text))
   }
 
+  // The claims on `read_header` and `read_scores` say what's in those scores.
+  claim before read_scores(_, layout) { read_header returned layout }
+  claim if succeeds {
+    any read_scores returned meet { identical(result, meet) }
+  }
+
   separator = csv.guess_separator(text)
   var rows = csv.named_reader(text, separator)
   proof csv.table_splits_at_first_record(rows.names, csv.without_bom(text, true), separator)
@@ -79,6 +85,13 @@ fn read_header(edit rows: csv.Reader, separator: csv.Separator) -> Layout {
   claim rows.remaining() == (old rows).remaining()
   claim rows.separator_byte() == (old rows).separator_byte()
     and rows.is_exact() == (old rows).is_exact()
+
+  // Each of the three columns is the one with that heading.
+  claim if succeeds {
+    rows.names[result.judge] == "judge"
+      and rows.names[result.routine] == "routine"
+      and rows.names[result.score] == "score"
+  }
 
   header = rows.names
   rows.rename_columns(name => unicode.name_key(name))
@@ -104,6 +117,12 @@ spec fn has_points(cells: [List<u8>], layout: Layout, points: Points) -> Bool {
     and written == points
 }
 
+spec fn name_in(cells: [List<u8>], column: Size) -> Text? {
+  cell = try cells.get(column)
+  if cell.size > 1 << 48 { return none }
+  unicode.name_key(try cell.utf8())
+}
+
 spec fn has_problem(cells: [Text], layout: Layout, problem: Problem) -> Bool {
   match problem {
     :not_utf8 | :bad_header => false
@@ -126,6 +145,18 @@ fn read_scores(edit rows: csv.Reader, layout: Layout) -> Meet {
     every at, score in result.scores { has_points(filled[at], layout, score.points) }
   }
 
+  // Two scores have the same judge exactly if their rows name the same one. So too for routines.
+  claim if succeeds {
+    every k, later in result.scores {
+      every i, earlier in result.scores[..k] {
+        (earlier.assignment.judge == later.assignment.judge)
+            == (name_in(filled[i], layout.judge) == name_in(filled[k], layout.judge))
+          and (earlier.assignment.routine == later.assignment.routine)
+            == (name_in(filled[i], layout.routine) == name_in(filled[k], layout.routine))
+      }
+    }
+  }
+
   // A refusal names the line of the row that was just read, and what it says of that row is true.
   claim if fails BadLine(bad) {
     bad.line == rows.line and has_problem(rows.row, layout, bad.problem)
@@ -137,6 +168,15 @@ fn read_scores(edit rows: csv.Reader, layout: Layout) -> Meet {
     invariant scores.size <= filled.size
     invariant filled[scores.size..] == filled_rows(rows.remaining(), layout.separator)
     invariant every at, score in scores { has_points(filled[at], layout, score.points) }
+    invariant is_numbering(judges) and is_numbering(routines)
+    invariant every at, score in scores {
+      name_in(filled[at], layout.judge) is some(name) and judges.get(name) == score.assignment.judge
+    }
+
+    invariant every at, score in scores {
+      name_in(filled[at], layout.routine) is some(name)
+        and routines.get(name) == score.assignment.routine
+    }
 
     line = rows.line
     if lines_with_scores(rows.row, layout) > 1 { fail BadLine { line, problem: :joined_rows } }
@@ -198,8 +238,17 @@ fn lines_with_scores(cells: [Text], layout: Layout) -> Size {
   })
 }
 
+// Every name has its own number, and they run from 0 with no gaps.
+spec fn is_numbering(numbers: Map<Text, Size>) -> Bool {
+  every name, number in numbers {
+    number < numbers.size and every other, its in numbers { (its == number) == (other == name) }
+  }
+}
+
 // Gives a new name the next number. Returns none for a blank name.
 fn number_of(edit numbers: Map<Text, Size>, name: Str) -> Size? {
+  claim if is_numbering(old numbers) { is_numbering(numbers) }
+
   key = unicode.name_key(name)
   if key.is_empty() { return none }
   next = numbers.size
@@ -207,6 +256,9 @@ fn number_of(edit numbers: Map<Text, Size>, name: Str) -> Size? {
 }
 
 fn parse_points(cell: Str, separator: csv.Separator) -> Points {
+  // Where there's no decimal comma to allow for, a score is just the number that's written.
+  claim if succeeds and separator != ';' { unicode.trim(cell).to_float() == F64(result) }
+
   written = unicode.trim(cell)
   if written.is_empty() { fail Problem.no_score }
 
