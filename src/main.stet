@@ -34,6 +34,10 @@ type Failure { exit: Exit, message: Text }
 fn bad_input(message: Str) -> Failure { Failure { exit: :bad_input, message } }
 
 fn read_meet(file: cli.FileOrDash) -> Meet {
+  claim if succeeds {
+    any scores.parse returned meet { identical(result, meet) }
+  }
+
   bytes = io.reader_or_stdin(file.path()).read_all() catch e { fail bad_input("{e}") }
   scores.parse(scores.decode(bytes)) catch e {
     match e {
@@ -75,6 +79,16 @@ fn run(options: Options) {
   claim before io.with_stdout(_) { estimate.estimate returned _ and search.all_converged() }
   claim never uses Stdout except [io.with_stdout]
 
+  // What's printed is the report on the meet that was read, and on that meet's estimate.
+  claim before estimate.estimate(meet, _) {
+    any scores.parse returned parsed { identical(meet, parsed) }
+  }
+
+  claim before report.text(meet, found) { estimate.estimate(meet) returned found }
+  claim if succeeds {
+    any report.text returned page { io.printed() == page.bytes }
+  }
+
   meet = read_meet(options.file)
   output = report.text(meet, fit(meet, options.max_iterations))
   io.with_stdout(add => add(output)) catch e {
@@ -83,6 +97,14 @@ fn run(options: Options) {
 }
 
 fn main() -> u8 {
+  // Only `run` prints, apart from the help. The exit codes are those in README.md.
+  claim never uses Stdout except [run, cli.read, cli.report]
+  claim if run returned _ { result == 0 }
+  claim if read_meet failed _ { result == 2 }
+  claim if search.best_split failed _ { result == 3 }
+  claim if estimate.estimate failed _ and search.best_split never called { result == 1 }
+  claim if io.with_stdout failed _ { result == 4 }
+
   options = cli.read<Options>("judgevar") catch e { return cli.report(e) }
   run(options) catch failure {
     return io.report(failure.exit.code, "judgevar: {system.unquoted_line(failure.message)}")

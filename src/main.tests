@@ -1,4 +1,5 @@
 // These tests run the real main on a simulated machine.
+import system { FakeDisk, FakeEnv, FakeLog, FakeStdin, FakeStdout }
 import server/scenarios { CommandResult, run_command, start_command, write_file }
 
 const header = "judge,routine,score\n"
@@ -140,4 +141,21 @@ test "a reader that goes away ends the tool with 141" with scenarios {
     process.close_output()
     expect process.wait_for_exit(1m) == 141
   })
+}
+
+test "a report that can't be written exits with 4"
+    with Env = FakeEnv { arguments: ["-"] },
+      Stdin = FakeStdin.new(full_panel),
+      Stdout, Console = FakeStdout { lost: true },
+      Log = FakeLog.new(),
+      Fs, Disk, FileInfo, FileControl = FakeDisk.new() {
+  expect main() == 4
+  expect Log.lines.size == 1 and Log.lines[0].starts_with("judgevar: the report is incomplete: ")
+}
+
+test "a fit that stalled has its own reason, and the same exit code" {
+  expect not_converged(:stalled, 200) == Failure {
+    exit: :not_converged,
+    message: "no estimates, as the fit didn't converge: it stopped improving before it reached a peak",
+  }
 }

@@ -22,6 +22,10 @@ printf 'judge,routine,score\nA,1,9\nB,1,8\nA,2,7\nB,2,4\nA,3,5\nB,3,3\n' > meet.
 expect_exit 0 "$PROGRAM" meet.csv
 expect_text out 'Scores: 6   Routines: 3   Judges: 2'
 
+# Standard output is open only for reading, so the report can't be written.
+expect_exit 4 sh -c '"$PROGRAM" meet.csv 1< meet.csv'
+expect_text err 'the report is incomplete'
+
 expect_exit 2 "$PROGRAM" missing
 expect_text err 'no such file or folder'
 
