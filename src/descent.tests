@@ -1,4 +1,8 @@
-import ./meets { meet_of }
+import arrays
+import ./meets { Row, meet_from, meet_of }
+import ./textbook
+import ./estimate
+import ./search
 
 // The mean squares are 10.5 for routines, 6 for judges and 0.5 for noise, so the variances are
 // (10.5 - 0.5) / 2, (6 - 0.5) / 3 and 0.5.
@@ -59,4 +63,62 @@ test "a descent that starts where there's no slope and no curvature still conver
   found = descend(AdditiveFit(meet_of(words)), [1.0, 1.0, 0.0], 200)
   expect found.outcome == :converged
   expect (found.end.split[0] / found.end.split[1]).is_near(1.0, 1e-2)
+}
+
+test "the convergence test rejects a 0 in place of a tiny variance, or of the noise" {
+  tiny_judges = AdditiveFit(meet_of("A1=9 B1=7 A2=3.001 B2=3"))
+  no_judges = [11.9935, 0.0, 1.0000005]
+  expect revived(tiny_judges, point_at(tiny_judges, no_judges)) is not none
+
+  // This would be the best split if there were no noise.
+  noisy = AdditiveFit(meet_of("A1=0 B1=2 A2=2"))
+  expect newton_step(noisy, [1.0, 1.0, 0.0]).is_at_minimum(noisy)
+  expect not is_converged(noisy, point_at(noisy, [1.0, 1.0, 0.0]))
+}
+
+table Weight | value: F64 {
+  zero       | 0.0
+  small      | 0.003
+  one        | 1.0
+  large      | 70.0
+}
+
+// The claims about convergence all rest on `is_converged`, so the textbook's formula judges it
+// here.
+test "a descent that converges has no better split beside it" (
+  first: [Row; 4],
+  rest: List<Row>,
+  weights: [Weight; 3],
+) {
+  meet = meet_from(first[..] + rest.first_items(6))
+  fit = AdditiveFit(meet)
+  start = [weights[0].value, weights[1].value, weights[2].value]
+  if textbook.evaluate(meet, start[0], start[1], start[2]) is none { return }
+
+  // The search is only given meets that have a best fit.
+  usual = estimate.estimate(meet, 200) catch e {
+    expect e is not search.NotConverged(_)
+    return
+  }
+
+  if usual.log_likelihood is none { return }
+
+  found = descend(fit, start, 200)
+  if found.outcome is not :converged { return }
+  scale = likelihood.evaluate(fit, found.end.split).factor * fit.unit * fit.unit
+  end = arrays.map(found.end.split, variance => variance * scale)
+  at_end = textbook.evaluate(meet, end[0], end[1], end[2]) else panic("a peak isn't singular")
+  for source in 0..3 {
+    for moved in [
+      end[source] * 0.999,
+      end[source] * 1.001,
+      end[source] + 1e-4 * (end[0] + end[1] + end[2]),
+    ] {
+      var near = copy end
+      near[source] = moved
+      other =
+        textbook.evaluate(meet, near[0], near[1], near[2]) else panic("nor is a split beside it")
+      expect other.deviance >= at_end.deviance - 1e-8
+    }
+  }
 }

@@ -198,3 +198,26 @@ test "a lower limit on the steps gives the same answer, or none" {
 
   expect 0 < answered < 30
 }
+
+test "the higher peak is found where only a few starts lead to it" {
+  (words, lower_peak) = each(
+    ("D2=-94 A1=292 D1=286 C2=-91 B2=-95 E0=-198 D0=-194 C1=290 D0=-194", [65288.0, 0.0, 6.3333]),
+    (
+      "D4=-0.01 D3=0.52 C3=-2.14 C3=-1.69 C3=-1.55 D4=-0.51 E1=9.14 B4=-1.20",
+      [0.2315, 25.812, 0.10501],
+    ),
+    ("B0=58.37 B0=59.21 C4=57.62 E2=84.06 B3=59.29 C0=61.36", [0.0, 203.19, 2.5084]),
+  )
+  meet = meet_of(words)
+  found = estimate(meet, 200)
+  lower =
+    textbook.evaluate(meet, lower_peak[0], lower_peak[1], lower_peak[2]) else panic("there's noise")
+  expect found.log_likelihood is some(value) and value > -lower.deviance / 2.0 + 0.2
+  expect_highest_likelihood(meet, found)
+}
+
+test "scores fit exactly if they miss by their last bit, but not by their fourteenth digit" {
+  expect estimate_of("A1=9 B1=9.000000000000002 A2=7 B2=7").is_close_to([2.0, 0.0, 0.0])
+  expect estimate_of("A1=9 B1=9.000000000000002 A2=9 B2=9").is_close_to([0.0, 0.0, 0.0])
+  expect estimate_of("A1=9 B1=8 A2=7 B2=6.0000000000002").variances[2] > 0.0
+}

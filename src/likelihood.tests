@@ -40,3 +40,9 @@ test "the likelihood keeps its digits as any one variance approaches zero" {
   split[source] = each(1e-15, 1e-25, 1e-40)
   expect evaluate(fit, split).deviance.is_near(at_zero, 1e-12)
 }
+
+test "a total keeps terms that are each too small to change it" {
+  var total = Total<F64> { sum: 1.0 }
+  for _ in 0..1000 { total.add(1e-17) }
+  expect total.sum.is_near(1.0 + 1e-14, 3e-16)
+}

@@ -31,6 +31,15 @@ test "a tie, separate groups and a repeated score are each pointed out" {
   expect report_of("A1=9 B1=8 A2=7 B1=6 B2=4").contains("Line 5 is the first on which")
 }
 
+test "separate groups are counted, in an exact fit too" {
+  expect report_of("A1=9 B1=9 A2=8 C3=5 D4=3").contains("The judges form 3 groups")
+}
+
+test "only a share that would round to 0 is shown as a limit" {
+  expect [0.0, 0.049, 0.051, 100.0].map(variance => share(variance, 100.0))
+    == ["0.0%", "<0.1%", "0.1%", "100.0%"]
+}
+
 test "the tie warning gives the other split" {
   page = report_of("B1=1 A1=1 A2=0 C0=2 B2=1")
   expect page.contains("Routines 0.065724 0.25637 11.4% Judges 0.27815 0.5274 48.1%")

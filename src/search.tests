@@ -48,6 +48,15 @@ test "judges who agree to eight digits don't stall the search" {
   expect split[0] > 1e12 * (split[1] + split[2])
 }
 
+test "nor do routines that agree to eight digits" {
+  meet = meet_of(
+    "B1=5.07805998443812 B2=5.0780599823415535 A1=5.028836066471943 "
+      + "B1=5.0780599944931675 B2=5.078059947740797 A2=5.028836067138715"
+  )
+  split = best_split(AdditiveFit(meet), 200).best.split
+  expect split[1] > 1e12 * (split[0] + split[2])
+}
+
 test "a start whose variances are mere rounding doesn't wander" {
   // Every routine and every judge has the same mean, apart from the last bit.
   found = best_split(AdditiveFit(meet_of("A0=9.2 B1=9.1 B1=9.3 A2=9.2")), 200)
@@ -62,6 +71,9 @@ test "two peaks in one hollow of the grid are both found" {
 
 test "a flat ridge of best fits is reported as a tie" {
   expect best_split(AdditiveFit(meet_of("A3=1 B5=1 A2=3 A5=2")), 200).rival is not none
+
+  // This ridge is short, so no share changes much along it.
+  expect best_split(AdditiveFit(meet_of("D2=35 A0=50 D0=37 D3=39")), 200).rival is not none
 }
 
 test "one descent that stalls fails the search, though the others converge" {
