@@ -34,6 +34,11 @@ type Failure { exit: Exit, message: Text }
 fn bad_input(message: Str) -> Failure { Failure { exit: :bad_input, message } }
 
 fn read_meet(file: cli.FileOrDash) -> Meet {
+  // All that was read is parsed, and all that was parsed is returned.
+  claim before scores.parse(text) {
+    any io.Reader.read_all returned bytes { text.bytes == bytes }
+  }
+
   claim if succeeds {
     any scores.parse returned meet { identical(result, meet) }
   }
