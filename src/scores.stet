@@ -54,10 +54,14 @@ spec fn filled_rows(text: [u8], separator: u8) -> List<List<List<u8>>> {
   csv.table_of(text, separator).filter(cells => not is_empty_row(cells))
 }
 
-// How many rows a file has under its header, apart from those that have nothing in them.
-pub spec fn row_count(text: [u8], separator: u8) -> Int {
+spec fn rows_under_header(text: [u8], separator: u8) -> List<List<List<u8>>> {
   table = csv.table_of(csv.without_bom(text, true), separator)
-  if table.is_empty() { 0 } else { table[1..].count(cells => not is_empty_row(cells)) }
+  if table.is_empty() { [] } else { table[1..] }
+}
+
+// How many rows a file has under its header, apart from those that have nothing in them.
+spec fn row_count(text: [u8], separator: u8) -> Int {
+  rows_under_header(text, separator).count(cells => not is_empty_row(cells))
 }
 
 pub fn parse(text: Str) -> Meet {
@@ -73,7 +77,14 @@ pub fn parse(text: Str) -> Meet {
 
   separator = csv.guess_separator(text)
   var rows = csv.named_reader(text, separator)
-  proof csv.table_splits_at_first_record(rows.names, csv.without_bom(text, true), separator)
+
+  // The reader has taken the table's first row, so the rows to count are those that remain.
+  prove row_count(text, separator) == filled_rows(rows.remaining(), separator).size by {
+    csv.table_splits_at_first_record(rows.names, csv.without_bom(text, true), separator)
+    prove csv.table_of(rows.remaining(), separator) == rows_under_header(text, separator)
+    unfold filled_rows(rows.remaining(), separator)
+  }
+
   layout = read_header(edit rows, separator)
   read_scores(edit rows, layout)
 }
@@ -109,6 +120,8 @@ fn read_header(edit rows: csv.Reader, separator: csv.Separator) -> Layout {
   layout
 }
 
+// A proof's lists have no limit, but code's do. So this and `name_in` test a cell's size before
+// they pass it to code.
 spec fn has_points(cells: [List<u8>], layout: Layout, points: Points) -> Bool {
   layout.score < cells.size
     and cells[layout.score].size <= 1 << 48

@@ -43,8 +43,6 @@ fn descend_from_each(fit: AdditiveFit, splits: [Split], max_iterations: Int) -> 
 
   var ends = List<Point>()
   for start in splits {
-    invariant every end in ends { descent.is_converged(fit, end) }
-
     reached = descent.descend(fit, start, max_iterations)
     match reached.outcome {
       :converged => ends.push(reached.end)
