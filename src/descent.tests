@@ -1,4 +1,3 @@
-import arrays
 import ./meets { Row, meet_from, meet_of }
 import ./textbook
 import ./estimate
@@ -106,7 +105,7 @@ test "a descent that converges has no better split beside it" (
   found = descend(fit, start, 200)
   if found.outcome is not :converged { return }
   scale = likelihood.evaluate(fit, found.end.split).factor * fit.unit * fit.unit
-  end = arrays.map(found.end.split, variance => variance * scale)
+  end = found.end.split.map(variance => variance * scale)
   at_end = textbook.evaluate(meet, end[0], end[1], end[2]) else panic("a peak isn't singular")
   for source in 0..3 {
     for moved in [
