@@ -46,6 +46,13 @@ test "the tie warning gives the other split" {
   expect page.contains("0.27815 for routines, 0.065724 for judges and 0.23419 for noise")
 }
 
+test "a tie over which small variance is at zero is warned of" {
+  // Swapping judges with routines gives the same meet, so neither can be the one that's at zero.
+  page = report_of("A1=3 A1=17 A2=14 F4=27 F4=13 G4=16")
+  expect page.count("variance is a boundary estimate") == 1
+  expect page.contains("Warning: a different split")
+}
+
 // Reads the page as an official would, and compares it with the estimate.
 test "every mix of zeros is shown, marked and explained, at any scale" {
   (marks, zeros) = each(
