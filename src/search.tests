@@ -105,3 +105,25 @@ test "the lowest end is chosen, a tie goes to a boundary, and only a tie is a ri
   expect best_of(fit, [worse, inside, tied]) == Found { best: tied, rival: inside }
   expect best_of(fit, [tied, worse, inside]) == Found { best: tied, rival: inside }
 }
+
+const sizes = [0.0, 1e-9, 0.003, 1.0, 70.0]
+
+test "two ends that tie are rivals unless one is just the other rescaled" {
+  fit = AdditiveFit(meet_of("A1=9 B1=8 A2=7 B2=4"))
+  var splits = List<Split>()
+  for routine in sizes {
+    for judge in sizes {
+      for noise in sizes {
+        if routine + judge + noise > 0.0 { splits.push([routine, judge, noise]) }
+      }
+    }
+  }
+
+  for one in splits {
+    for other in splits {
+      is_rescaled = [(0, 1), (0, 2), (1, 2)].all(((i, k)) => one[i] * other[k] == one[k] * other[i])
+      ends = [Point { split: one, deviance: 5.0 }, Point { split: other, deviance: 5.0 }]
+      expect (best_of(fit, ends).rival is none) == is_rescaled
+    }
+  }
+}
