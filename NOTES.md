@@ -8,7 +8,8 @@
   variance goes to zero, and strictly has no maximum. The report gives the limit of the fit, with the
   noise as a boundary estimate, and says so.
 - **What if two different splits fit equally well?** That happens in tiny, symmetric files. The
-  report gives one, and warns of the other.
+  report gives one, and warns of the other. Splits differ if any variance's share does, by 1% of
+  itself.
 - **May a quoted cell run over several lines?** CSV allows it, but two stray quotes, such as ditto
   marks, would hide the scores between them. So such a row is refused if more than one of its lines
   reads as a whole row with a score, and is otherwise one score.

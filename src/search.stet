@@ -12,7 +12,8 @@ const grid_ratios: List<F64> = List.filled_by(17, i => 10.0.pow(F64(i - 8) / 2.0
 // to the grid's best is a start too. In a meet of ordinary size, few are.
 const near_best = 0.25
 
-// Two ends whose shares of the total variance agree this closely are the same peak.
+// Two ends are the same peak if each share of the total variance agrees to this fraction of itself.
+// So a 0 only matches a 0.
 const same_peak = 1e-2
 
 pub type NotConverged = out_of_iterations | stalled
@@ -70,7 +71,10 @@ fn best_of(fit: AdditiveFit, ends: [Point]) -> Found {
 
 fn is_same_peak(one: Split, other: Split) -> Bool {
   (one_total, other_total) = (math.sum(one), math.sum(other))
-  [0, 1, 2].all(source => (one[source] / one_total).is_near(other[source] / other_total, same_peak))
+  [0, 1, 2].all(source => {
+    (share, other_share) = (one[source] / one_total, other[source] / other_total)
+    share.is_near(other_share, same_peak * max(share, other_share))
+  })
 }
 
 fn starts(fit: AdditiveFit) -> List<Split> {
