@@ -216,6 +216,29 @@ test "the higher peak is found where only a few starts lead to it" {
   expect_highest_likelihood(meet, found)
 }
 
+test "the higher peak is found where the grid shows only the lower" {
+  (words, higher_peak) = each(
+    // Repeats agree so well that both peaks are off the grid.
+    (
+      "A0=23 B0=0 C0=10.6 D1=110.5 C2=0 E3=8.5 E4=23.1 E3=8.3 C0=10.5 F0=26.1 D1=110.4",
+      [1748.7, 150.98, 0.01],
+    ),
+    // Both peaks are in one hollow, whose other grid points are too steep to be starts.
+    (
+      "E1=-0.7 A4=6.5 D3=1.8 E3=0.6 A4=6.6 E0=-2.5 E3=0.7 E0=-2.5 D3=1.4 D3=1.8 E1=-0.8 E1=-0.7 "
+        + "A4=6.4 E1=-0.7 E1=-0.6 G9=-0.7 J5=6.5 I8=1.8 I9=0.6 J5=6.6 F9=-2.5 I9=0.7 F9=-2.5 "
+        + "I8=1.4 I8=1.6 G9=-0.9 G9=-0.9 J5=6.4 G9=-0.7 G9=-0.6",
+      [2.3207, 8.7627, 0.016433],
+    ),
+  )
+  found = estimate_of(words)
+  for source, variance in higher_peak {
+    expect found.variances[source].is_near(variance, 1e-4 * variance)
+  }
+
+  expect_highest_likelihood(meet_of(words), found)
+}
+
 test "scores fit exactly if they miss by their last bit, but not by their fourteenth digit" {
   expect estimate_of("A1=9 B1=9.000000000000002 A2=7 B2=7").is_close_to([2.0, 0.0, 0.0])
   expect estimate_of("A1=9 B1=9.000000000000002 A2=9 B2=9").is_close_to([0.0, 0.0, 0.0])
