@@ -98,6 +98,9 @@ fn expect_highest_likelihood(meet: Meet, found: Estimate) {
     total * 0.001,
     total * 0.1,
     total,
+    routine,
+    judge,
+    noise,
   ])
   for a in choices[0] {
     for b in choices[1] {

@@ -1,3 +1,4 @@
+import random
 import ./meets { meet_of }
 
 test "the search fails if it's cut short" {
@@ -67,6 +68,24 @@ test "two peaks in one hollow of the grid are both found" {
   fit = AdditiveFit(meet_of("A0=3 C0=1 C1=1 A0=2 A2=4 D2=4 B1=0"))
   expect best_split(fit, 200).best.deviance < descent.point_at(fit, [52.0, 3.2, 12.3]).deviance
   expect best_split(AdditiveFit(meet_of("B1=1 A1=1 A2=0 C0=2 B2=1")), 200).rival is not none
+}
+
+// Several judges share a routine, and one judge scores several. A lone score that's far from the
+// rest can be blamed on its routine or on its judge, so there are often two peaks.
+test "blaming any one source first never leads to a higher peak than the search finds" {
+  set_time_limit(120s)
+  var rng = random.new(1)
+  for _ in 0..1500 {
+    var words = "A0=0 A0={0.1.pow(1.0 + 3.0 * rng.float())} Z9={4.0 + 4.0 * rng.float()}"
+    for judge in ["B", "C", "D", "E"][..rng.between(1, 4)] { words.add(" {judge}0={rng.normal()}") }
+    for routine in 1..=rng.between(2, 5) { words.add(" F{routine}={rng.normal()}") }
+
+    fit = AdditiveFit(meet_of(words))
+    best = best_split(fit, 200).best
+    for start in [[1.0, 0.05, 1e-6], [0.05, 1.0, 1e-6], [0.05, 0.05, 1.0]] {
+      expect descent.descend(fit, start, 200).end.deviance >= best.deviance - 1e-8
+    }
+  }
 }
 
 test "a flat ridge of best fits is reported as a tie" {
