@@ -1,5 +1,6 @@
 // Looks for the best split of all. In a small or lopsided meet the likelihood can have several
-// peaks, so this scans a grid of splits, and descends from the bottom of each hollow in it.
+// peaks, so this scans a grid of splits, and descends from the bottom of each hollow in it. Then
+// it does the same along lines through the best peak, to find any that the grid couldn't show.
 import math
 import ./additive { AdditiveFit }
 import ./descent { Point }
@@ -7,6 +8,9 @@ import ./likelihood { Split }
 
 // The grid's ratios run from 1e-4 to 1e4, in half decades. A descent can go beyond them.
 const grid_ratios: List<F64> = List.filled_by(17, i => 10.0.pow(F64(i - 8) / 2.0))
+
+// A line's ratios run from 1e-2 to 1e2, in quarter decades.
+const line_ratios: List<F64> = grid_ratios.map(ratio => ratio.sqrt())
 
 // Where the deviance is nearly flat, two peaks can share a hollow. So every split that's this close
 // to the grid's best is a start too. In a meet of ordinary size, few are.
@@ -31,7 +35,9 @@ pub fn best_split(fit: AdditiveFit, max_iterations: Int) -> Found {
   claim if succeeds { descent.is_converged(fit, result.best) }
   claim if succeeds and result.rival is some(rival) { descent.is_converged(fit, rival) }
 
-  best_of(fit, descend_from_each(fit, starts(fit), max_iterations))
+  ends = descend_from_each(fit, starts(fit), max_iterations)
+  peak = best_of(fit, ends).best.split
+  best_of(fit, ends + descend_from_each(fit, starts_beside(fit, peak), max_iterations))
 }
 
 // Fails unless every descent converges, since one that didn't might have led to a better fit.
@@ -88,6 +94,32 @@ fn starts(fit: AdditiveFit) -> List<Split> {
     found += promising(fit, [grid_ratios.map(routine => [routine, 1.0, 0.0])])
   } else {
     found.push(least_squares_split(fit))
+  }
+
+  found
+}
+
+// The scores may fix the sum of two variances well, and yet leave a choice of which is the larger.
+// Those peaks lie along a valley that can be too narrow for the grid, or beyond its edge. So this
+// scans the ways to share out each such sum, with the third variance as it is at a known peak.
+fn starts_beside(fit: AdditiveFit, peak: Split) -> List<Split> {
+  var found = List<Split>()
+  for (one, other) in [(0, 1), (0, 2), (1, 2)] {
+    sum = peak[one] + peak[other]
+    if sum == 0.0 { continue }
+    if other == Int(likelihood.Source.noise) and likelihood.is_noiseless(fit) { continue }
+
+    var line = line_ratios.map(ratio => {
+      var split = peak
+      split[one] = sum * ratio / (ratio + 1.0)
+      split[other] = sum / (ratio + 1.0)
+      split
+    })
+
+    // The peak is the bottom of its own hollow, which needs no second descent.
+    line.push(peak)
+    line.sort_by(split => split[one])
+    found += promising(fit, [line]).filter(split => split != peak)
   }
 
   found
