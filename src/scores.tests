@@ -18,6 +18,31 @@ test "a spreadsheet's export is read" {
   expect rows_of("judge\troutine\tscore\nAnn\t1\t9\n") == [(0, 0, 9.0)]
 }
 
+test "other columns are ignored, whatever their headings" {
+  text = each(
+    "judge,note,routine,score,Note\nAnn,a,vault,9,b\n",
+    "judge;routine;score;D, E, penalty, bonus, total\nAnn;vault;9;1, 2, 3, 4, 5\n",
+  )
+  expect rows_of(text) == [(0, 0, 9.0)]
+}
+
+test "an empty row is skipped, wherever it is and however many cells it has" {
+  empty = each(",,", " ", ",", ",,,,")
+  expect rows_of("{empty}\njudge,routine,score\nAnn,vault,9\n") == [(0, 0, 9.0)]
+  expect rows_of("judge,routine,score\nAnn,vault,9\n{empty}\n") == [(0, 0, 9.0)]
+}
+
+test "a good header isn't blamed for the rows under it" {
+  text = "judge;routine;score\nA;1;9,5\nB;1;8,5;fell\nA;2;7,5;fell\nB;2;4,5\n"
+  expect parse(text) fails csv.ParseError { line: 3, kind: :wrong_cell_count }
+}
+
+test "a file can't have two columns of scores" {
+  expect parse(
+    "judge,routine,score,{each("score", " Score")}\nAnn,vault,9,8\n"
+  ) fails csv.ParseError { line: 1, kind: :duplicate_column }
+}
+
 test "a file needs its header" {
   expect parse(each("", "Ann,vault,9\n", "judge,routine\nAnn,vault\n")) fails BadLine {
     line: 1,
