@@ -155,6 +155,39 @@ test "every score is counted on its line, or the first wrong line is named" (lin
   expect meet.scores.map(score => (Int(score.line), F64(score.points))) == expected
 }
 
+table Extra  | text: Str {
+  blank      | ""
+  note       | "Note"
+  commas     | "1,2,3,4,5,6"
+  semicolons | "a;b;c;d;e;f"
+  bars       | "a|b|c|d|e|f"
+}
+
+type Width = Int where 1 <= it <= 6
+
+test "no extra columns or empty rows change what's read, or which line is blamed" (
+  extras: List<Extra>,
+  empty_above: List<Width>,
+  empty_below: List<Width>,
+  has_bad_rows: Bool,
+) {
+  between = each(",", ";", "\t", "|")
+  ignored = extras.first_items(3).map(extra => between + extra.text.replace(between, " ")).join("")
+  var lines = empty_above.map(width => " " + between.repeat(width - 1))
+  lines.push(["judge", "routine", "score"].join(between) + ignored)
+  lines += empty_below.map(width => " " + between.repeat(width - 1))
+  row = ["Ann", "vault", if between == ";" { "9,5" } else { "9.5" }].join(between) + ignored
+  lines.push(row)
+
+  if has_bad_rows {
+    text = lines.join("\n") + "\n{row}{between}fell".repeat(3)
+    expect parse(text) fails csv.ParseError { line: lines.size + 1, kind: :wrong_cell_count }
+  } else {
+    expect parse(lines.join("\n")).scores
+      == [Score { assignment: Assignment { judge: 0, routine: 0 }, points: 9.5, line: lines.size }]
+  }
+}
+
 test "damaged input is read or refused, and never panics" (position: u16, new_byte: u8?) {
   var input = copy "judge,routine,score\n\"A, B\",vault,9.5\r\nC,beam,-1e1\n".bytes
   index = Int(position) % input.size
