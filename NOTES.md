@@ -24,7 +24,9 @@
 6. Every score in my file is counted, or I'm told which line is wrong.
 
 ## Other rules
-- A blank score is an error, and isn't skipped. A row with nothing in any cell is skipped.
+- A blank score is an error, and isn't skipped. A row with nothing in any cell is skipped, even
+  above the header. Any other row has as many cells as the header.
+- Only the headings `judge`, `routine` and `score` have to be unique.
 - A score is 0, or has a size from 1e-100 to 1e100, so that every variance fits in a float.
 - Scores count as fitting exactly if they miss by no more than about 1e-15 of the largest score.
 - If every score is the same, all three variances are boundary estimates, and have no shares.

@@ -54,66 +54,71 @@ spec fn filled_rows(text: [u8], separator: u8) -> List<List<List<u8>>> {
   csv.table_of(text, separator).filter(cells => not is_empty_row(cells))
 }
 
-spec fn rows_under_header(text: [u8], separator: u8) -> List<List<List<u8>>> {
-  table = csv.table_of(csv.without_bom(text, true), separator)
-  if table.is_empty() { [] } else { table[1..] }
-}
-
-// How many rows a file has under its header, apart from those that have nothing in them.
-spec fn row_count(text: [u8], separator: u8) -> Int {
-  rows_under_header(text, separator).count(cells => not is_empty_row(cells))
-}
-
 pub fn parse(text: Str) -> Meet {
+  // Every row that isn't empty is a score, apart from the header.
   claim if succeeds {
-    result.scores.size == row_count(text, csv.guess_separator(text))
+    result.scores.size + 1 == filled_rows(csv.without_bom(text, true), separator_of(text)).size
   }
 
   // The claims on `read_header` and `read_scores` say what's in those scores.
-  claim before read_scores(_, layout) { read_header returned layout }
+  claim before read_scores(_, layout) { last read_header returned layout }
   claim if succeeds {
     any read_scores returned meet { identical(result, meet) }
   }
 
-  separator = csv.guess_separator(text)
-  var rows = csv.named_reader(text, separator)
-
-  // The reader has taken the table's first row, so the rows to count are those that remain.
-  prove row_count(text, separator) == filled_rows(rows.remaining(), separator).size by {
-    csv.table_splits_at_first_record(rows.names, csv.without_bom(text, true), separator)
-    prove csv.table_of(rows.remaining(), separator) == rows_under_header(text, separator)
-    unfold filled_rows(rows.remaining(), separator)
-  }
-
+  separator = separator_of(text)
+  var rows = csv.reader(text, separator)
   layout = read_header(edit rows, separator)
   read_scores(edit rows, layout)
 }
 
-// The positions of the three columns, and what separates the cells.
-data Layout { judge: Size, routine: Size, score: Size, separator: csv.Separator }
+const separators: List<csv.Separator> = [',', ';', '\t', '|']
+
+// The separator is the one that gives a good header. If none does, a guess serves to say why.
+fn separator_of(text: Str) -> csv.Separator {
+  for separator in separators {
+    var rows = csv.reader(text, separator)
+    _ = read_header(edit rows, separator) catch _ { continue }
+    return separator
+  }
+
+  csv.guess_separator(text)
+}
+
+// The positions of the three columns, how many columns there are, and what separates them.
+data Layout { judge: Size, routine: Size, score: Size, width: Size, separator: csv.Separator }
 
 fn read_header(edit rows: csv.Reader, separator: csv.Separator) -> Layout {
-  claim rows.remaining() == (old rows).remaining()
-  claim rows.separator_byte() == (old rows).separator_byte()
-    and rows.is_exact() == (old rows).is_exact()
+  proved require rows.separator_byte() == separator and not rows.is_exact()
+  spec filled = filled_rows((old rows).remaining(), separator)
+  claim rows.separator_byte() == separator and not rows.is_exact()
+
+  // The header is the first row that isn't empty.
+  claim if succeeds {
+    not filled.is_empty() and filled_rows(rows.remaining(), separator) == filled[1..]
+  }
+
+  claim if succeeds {
+    rows.row.size == filled[0].size and every at, cell in rows.row { cell.bytes == filled[0][at] }
+  }
 
   // Each of the three columns is the one with that heading.
   claim if succeeds {
-    rows.names[result.judge] == "judge"
-      and rows.names[result.routine] == "routine"
-      and rows.names[result.score] == "score"
+    unicode.name_key(rows.row[result.judge]) == "judge"
+      and unicode.name_key(rows.row[result.routine]) == "routine"
+      and unicode.name_key(rows.row[result.score]) == "score"
   }
 
-  header = rows.names
-  rows.rename_columns(name => unicode.name_key(name))
+  if not next_filled_row(edit rows) { fail BadLine { line: 1, problem: :bad_header } }
   layout = Layout {
     judge: find_column(rows, "judge"),
     routine: find_column(rows, "routine"),
     score: find_column(rows, "score"),
+    width: rows.row.size,
     separator,
   }
 
-  if lines_with_scores(header, layout) > 0 {
+  if lines_with_scores(rows.row, layout) > 0 {
     fail BadLine { line: rows.line, problem: :joined_rows }
   }
 
@@ -192,6 +197,7 @@ fn read_scores(edit rows: csv.Reader, layout: Layout) -> Meet {
     }
 
     line = rows.line
+    if rows.row.size != layout.width { fail csv.ParseError { line, kind: :wrong_cell_count } }
     if lines_with_scores(rows.row, layout) > 1 { fail BadLine { line, problem: :joined_rows } }
     judge = number_of(edit judges, rows.row[layout.judge])
       else fail BadLine { line, problem: :no_judge }
@@ -231,8 +237,17 @@ fn next_filled_row(edit rows: csv.Reader) -> Bool {
 }
 
 fn find_column(rows: csv.Reader, name: Str) -> Size {
-  rows.names.find_where(heading => heading == name)
+  claim if succeeds {
+    result < rows.row.size and unicode.name_key(rows.row[result]) == name
+  }
+
+  column = rows.row.find_where(heading => unicode.name_key(heading) == name)
     else fail BadLine { line: rows.line, problem: :bad_header }
+  if rows.row[column + 1..].any(heading => unicode.name_key(heading) == name) {
+    fail csv.ParseError { line: rows.line, kind: :duplicate_column }
+  }
+
+  column
 }
 
 // Two stray quotes, such as ditto marks, make one valid cell of everything between them, and the
