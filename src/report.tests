@@ -31,6 +31,16 @@ test "a tie, separate groups and a repeated score are each pointed out" {
   expect report_of("A1=9 B1=8 A2=7 B1=6 B2=4").contains("Line 5 is the first on which")
 }
 
+// Reads the rows after a small, complete panel, which ends on line 5.
+fn report_after_panel(rows: Str) -> Text {
+  meet = scores.parse("judge,routine,score,note\nA,1,9,\nB,1,8,\nA,2,7,\nB,2,4,\n{rows}")
+  text(meet, estimate.estimate(meet, 200)).words().list().join(" ")
+}
+
+test "a note that isn't closed can't take the next score unnoticed" {
+  expect report_after_panel("A,3,5,\"fell, twice\nB,3,3,\"\n").contains("Line 6 ")
+}
+
 test "separate groups are counted, in an exact fit too" {
   expect report_of("A1=9 B1=9 A2=8 C3=5 D4=3").contains("The judges form 3 groups")
 }

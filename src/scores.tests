@@ -90,6 +90,19 @@ test "stray quotes can't hide a row" {
   }
 }
 
+test "nor can ditto marks, in rows that are too short, too long or unscored" {
+  rows = each(
+    "\",beam,8\n\",floor,7,",
+    "\",beam,8,fell, twice\n\",floor,7,",
+    "\",beam,DNS,\n\",floor,7,",
+    "Bo,\" ,8\r\nCy, \",7,",
+  )
+  expect parse("judge,routine,score,note\nAnn,vault,9,\n{rows}\n") fails BadLine {
+    line: 3,
+    problem: :joined_rows,
+  }
+}
+
 test "a name or a note may have several lines" {
   text = "note,judge,routine,score\n\"fell\non 1, 2, 3\",Ann,\"Li,\nvault\",9\n\"a\nb\",Bo,beam,8\n,Bo,bars,7"
   expect parse(text).scores.map(score => (score.line, score.points))
