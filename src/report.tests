@@ -1,3 +1,4 @@
+import csv
 import ./meets { meet_of }
 
 // The report, with its notes unwrapped.
@@ -39,6 +40,36 @@ fn report_after_panel(rows: Str) -> Text {
 
 test "a note that isn't closed can't take the next score unnoticed" {
   expect report_after_panel("A,3,5,\"fell, twice\nB,3,3,\"\n").contains("Line 6 ")
+}
+
+// Every way to put one stray quote in a row that's regular, short, or has a comma too many.
+fn rows_with_a_quote(judge: Str) -> List<Text> {
+  var found = List<Text>()
+  for row in ["{judge},3,5,x", "{judge},3,5", "{judge},3,5,x,y", "{judge},Li,J,5,x"] {
+    for at, cell in row.split(',').list() {
+      for stray in ["\"", "\"{cell}", "{cell}\""] {
+        var cells: List<Text> = row.split(',').map(each => copy each)
+        cells[at] = stray
+        found.push(cells.join(","))
+      }
+    }
+  }
+
+  found
+}
+
+test "whatever quotes stray into two rows, both are counted or a line is named" {
+  between = each("", "C,3,4\n", "C,3,4,\n")
+  for first in rows_with_a_quote("A") {
+    for second in rows_with_a_quote("B") {
+      page = report_after_panel("{first}\n{between}{second}\n") catch e {
+        expect e is scores.BadLine(_) | csv.ParseError(_)
+        continue
+      }
+
+      expect page.contains("Scores: {6 + between.count("\n")} ") or page.contains("Line 6 ")
+    }
+  }
 }
 
 test "separate groups are counted, in an exact fit too" {
