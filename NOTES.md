@@ -11,8 +11,9 @@
   report gives one, and warns of the other. Splits differ if any variance's share does, by 1% of
   itself.
 - **May a quoted cell run over several lines?** CSV allows it, but two stray quotes, such as ditto
-  marks, would hide the scores between them. So such a row is refused if more than one of its lines
-  reads as a whole row with a score, and is otherwise one score.
+  marks, would hide the scores between them. So such a row is refused if both quotes stand alone as
+  ditto marks do, or if more than one of its lines reads as a whole row with a score. Otherwise it's
+  one score, and if the cell holds a separator too, the report warns of its line.
 
 ## Rules that must always hold
 1. The variances that I'm shown are the ones with the highest restricted likelihood.

@@ -9,7 +9,13 @@ import ./separation
 
 const page_width = 80.0
 
-type Note = boundary(Source) | exact_fit | tie(Variances) | groups(count: Size) | repeat(line: Size)
+type Note =
+  | boundary(Source)
+  | exact_fit
+  | tie(Variances)
+  | groups(count: Size)
+  | repeat(line: Size)
+  | doubtful(lines: List<Size>)
 
 table label(source: Source) -> Str {
   :routine => "Routines"
@@ -111,6 +117,8 @@ fn notes(meet: Meet, found: Estimate) -> List<Note> {
     all.push(:repeat(meet.scores[at].line))
   }
 
+  if not meet.doubtful_lines.is_empty() { all.push(:doubtful(meet.doubtful_lines)) }
+
   all
 }
 
@@ -130,5 +138,8 @@ fn Note.wording(self) -> Text {
       + "that every group has the same mean and the same variances."
     :repeat(line) => "Line {line} is the first on which a judge scores the same routine "
       + "again. Every such row was counted as a separate score."
+    :doubtful(lines) => "Warning: a quoted cell that runs over several lines is read as one cell, "
+      + "so if a quote is stray, the scores after it weren't counted. "
+      + lines.map(line => "Line {line} has such a cell.").join(" ")
   }
 }

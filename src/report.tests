@@ -42,6 +42,20 @@ test "a note that isn't closed can't take the next score unnoticed" {
   expect report_after_panel("A,3,5,\"fell, twice\nB,3,3,\"\n").contains("Line 6 ")
 }
 
+test "each row that could hide others is named, even the header" {
+  meet = scores.parse(
+    "judge,routine,score,\"a,\nb\"\nA,1,9,\"a\nb\"\nB,1,8,\nA,2,7,\"fell,\ntwice\"\nB,2,4,\n"
+  )
+  expect meet.doubtful_lines == [1, 6]
+  expect text(meet, estimate.estimate(meet, 200))
+    .words()
+    .list()
+    .join(" ")
+    .ends_with(
+      "the scores after it weren't counted. Line 1 has such a cell. Line 6 has such a cell."
+    )
+}
+
 // Every way to put one stray quote in a row that's regular, short, or has a comma too many.
 fn rows_with_a_quote(judge: Str) -> List<Text> {
   var found = List<Text>()

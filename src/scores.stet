@@ -10,7 +10,12 @@ pub data Assignment { judge: Size, routine: Size }
 
 pub data Score { assignment: Assignment, points: Points, line: Size }
 
-pub data Meet { judge_count: Size, routine_count: Size, scores: List<Score> }
+pub data Meet {
+  judge_count: Size,
+  routine_count: Size,
+  scores: List<Score>,
+  doubtful_lines: List<Size>,  // where a row starts that could be several, joined by stray quotes
+}
 
 pub table Problem | message: Str {
   not_utf8        | "the file isn't UTF-8 text"
@@ -118,7 +123,7 @@ fn read_header(edit rows: csv.Reader, separator: csv.Separator) -> Layout {
     separator,
   }
 
-  if lines_with_scores(rows.row, layout) > 0 {
+  if has_ditto_pair(rows.row, separator) or lines_with_scores(rows.row, layout) > 0 {
     fail BadLine { line: rows.line, problem: :joined_rows }
   }
 
@@ -181,6 +186,11 @@ fn read_scores(edit rows: csv.Reader, layout: Layout) -> Meet {
   }
 
   var judges = Map<Text, Size>(), routines = Map<Text, Size>(), scores = List<Score>()
+
+  // The reader is still on the header.
+  var doubtful_lines = List<Size>()
+  if could_hide_rows(rows.row, layout.separator) { doubtful_lines.push(rows.line) }
+
   while next_filled_row(edit rows) {
     invariant rows.separator_byte() == layout.separator and not rows.is_exact()
     invariant scores.size <= filled.size
@@ -198,7 +208,14 @@ fn read_scores(edit rows: csv.Reader, layout: Layout) -> Meet {
 
     line = rows.line
     if rows.row.size != layout.width { fail csv.ParseError { line, kind: :wrong_cell_count } }
-    if lines_with_scores(rows.row, layout) > 1 { fail BadLine { line, problem: :joined_rows } }
+    if could_hide_rows(rows.row, layout.separator) {
+      if has_ditto_pair(rows.row, layout.separator) or lines_with_scores(rows.row, layout) > 1 {
+        fail BadLine { line, problem: :joined_rows }
+      }
+
+      doubtful_lines.push(line)
+    }
+
     judge = number_of(edit judges, rows.row[layout.judge])
       else fail BadLine { line, problem: :no_judge }
     routine = number_of(edit routines, rows.row[layout.routine])
@@ -210,7 +227,7 @@ fn read_scores(edit rows: csv.Reader, layout: Layout) -> Meet {
     scores.push(Score { assignment: Assignment { judge, routine }, points, line })
   }
 
-  Meet { judge_count: judges.size, routine_count: routines.size, scores }
+  Meet { judge_count: judges.size, routine_count: routines.size, scores, doubtful_lines }
 }
 
 // A spreadsheet writes an empty row as a line of separators, which this skips.
@@ -251,8 +268,25 @@ fn find_column(rows: csv.Reader, name: Str) -> Size {
 }
 
 // Two stray quotes, such as ditto marks, make one valid cell of everything between them, and the
-// scores there would be lost. If a row has several lines, this counts those that read as a whole
-// row with a score. With a long name or note, that's at most one.
+// scores there would be lost. Such a cell has a line break and a separator, but so may a long note.
+fn could_hide_rows(cells: [Text], separator: csv.Separator) -> Bool {
+  cells.any(cell => cell.has('\n') and cell.has(separator))
+}
+
+// A ditto mark is a whole cell, so the text between two of them starts and ends at a cell's edge.
+fn has_ditto_pair(cells: [Text], separator: csv.Separator) -> Bool {
+  edges: [u8; 3] = [separator, '\r', '\n']
+  cells.any(cell => {
+    inside = cell.trim_chars(" ").bytes
+    inside.has('\n')
+      and inside.has(separator)
+      and edges.has(inside[0])
+      and edges.has(inside[inside.size - 1])
+  })
+}
+
+// If a row has several lines, this counts those that read as a whole row with a score. With a long
+// name or note, that's at most one.
 fn lines_with_scores(cells: [Text], layout: Layout) -> Size {
   if not cells.any(cell => cell.has('\n')) { return 0 }
 
