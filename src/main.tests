@@ -135,6 +135,14 @@ test "input that can't be read exits with 2" with scenarios {
   })
 }
 
+test "a ditto mark that a spreadsheet saved isn't taken for a judge" with scenarios {
+  with_tool(() => {
+    input = "{header}Ann,1,9\n\"\"\"\",2,7\nBo,1,8\n\"\"\"\",2,4\n"
+    expect run_command("-", input: input)
+      == failure(2, "line 3: a ditto mark stands for a name. Write the name out")
+  })
+}
+
 test "a reader that goes away ends the tool with 141" with scenarios {
   with_tool(() => {
     process = start_command("meet.csv")
