@@ -103,6 +103,18 @@ test "nor can ditto marks, in rows that are too short, too long or unscored" {
   }
 }
 
+test "a ditto mark is never a name, however it's typed, though a name or a note may have one" {
+  mark = each("\"", "''", "“", "”", "„", "\u{2033}", "\u{3003}")
+  padding = each("", " ")
+  [alone, in_name] = [mark, "O{mark}Neil"].map(cell => {
+    "\"{padding}{cell.replace("\"", "\"\"")}{padding}\""
+  }) else panic("there are two cells")
+
+  start = "judge,routine,score,note\nAnn,vault,9,\n"
+  expect parse("{start}{each("{alone},beam", "Bo,{alone}")},8,") fails BadLine { line: 3, .. }
+  expect rows_of("{start}{in_name},{in_name},8,{alone}") == [(0, 0, 9.0), (1, 1, 8.0)]
+}
+
 test "a name or a note may have several lines" {
   text = "note,judge,routine,score\n\"fell\non 1, 2, 3\",Ann,\"Li,\nvault\",9\n\"a\nb\",Bo,beam,8\n,Bo,bars,7"
   expect parse(text).scores.map(score => (score.line, score.points))
