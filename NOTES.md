@@ -27,6 +27,7 @@
 ## Other rules
 - A blank score is an error, and isn't skipped. A row with nothing in any cell is skipped, even
   above the header. Any other row has as many cells as the header.
+- A ditto mark in place of a judge or a routine is an error, and isn't filled in from the row above.
 - Only the headings `judge`, `routine` and `score` have to be unique.
 - A score is 0, or has a size from 1e-100 to 1e100, so that every variance fits in a float.
 - Scores count as fitting exactly if they miss by no more than about 1e-15 of the largest score.

@@ -21,6 +21,7 @@ pub table Problem | message: Str {
   not_utf8        | "the file isn't UTF-8 text"
   bad_header      | "the first row must name the columns judge, routine and score"
   joined_rows     | "a quote here joins several rows into one. Write out any ditto marks"
+  ditto_mark      | "a ditto mark stands for a name. Write the name out"
   no_judge        | "the judge is blank"
   no_routine      | "the routine is blank"
   no_score        | "the score is blank. If none was given, leave the row out"
@@ -150,6 +151,8 @@ spec fn has_problem(cells: [Text], layout: Layout, problem: Problem) -> Bool {
   match problem {
     :not_utf8 | :bad_header => false
     :joined_rows => cells.any(cell => cell.has('\n'))
+    :ditto_mark => (cells.get(layout.judge) is some(judge) and is_ditto_mark(judge))
+      or (cells.get(layout.routine) is some(routine) and is_ditto_mark(routine))
     :no_judge => cells.get(layout.judge) is some(name) and unicode.name_key(name).is_empty()
     :no_routine => cells.get(layout.routine) is some(name) and unicode.name_key(name).is_empty()
     :no_score | :not_a_number | :out_of_range => cells.get(layout.score) is some(cell)
@@ -214,6 +217,10 @@ fn read_scores(edit rows: csv.Reader, layout: Layout) -> Meet {
       }
 
       doubtful_lines.push(line)
+    }
+
+    if is_ditto_mark(rows.row[layout.judge]) or is_ditto_mark(rows.row[layout.routine]) {
+      fail BadLine { line, problem: :ditto_mark }
     }
 
     judge = number_of(edit judges, rows.row[layout.judge])
@@ -298,6 +305,11 @@ fn lines_with_scores(cells: [Text], layout: Layout) -> Size {
     _ = parse_points(parts[layout.score], layout.separator) catch _ { return false }
     true
   })
+}
+
+// A spreadsheet saves a ditto mark as valid CSV, and may have curled it.
+fn is_ditto_mark(cell: Str) -> Bool {
+  unicode.trim(cell) is "\"" | "''" | "“" | "”" | "„" | "\u{2033}" | "\u{3003}"
 }
 
 // Every name has its own number, and they run from 0 with no gaps.
