@@ -82,8 +82,15 @@ fn share(variance: F64, total: F64) -> Text {
 // Gives the mean to the third digit of its standard error.
 fn mean_line(found: Estimate) -> Text {
   if found.mean_error == 0.0 { return "Mean score: {found.mean}" }
-  places = (2.0 - found.mean_error.log10().floor()).to_int_clamped(0, 100)
-  "Mean score: {found.mean.to_fixed(places)} (standard error {found.mean_error.to_fixed(places)})"
+  places = 2.0 - found.mean_error.log10().floor()
+  (mean, error) = (to_places(found.mean, places), to_places(found.mean_error, places))
+  "Mean score: {mean} (standard error {error})"
+}
+
+// It takes an exponent to go beyond the 100 places that `to_fixed` can write.
+fn to_places(value: F64, places: F64) -> Text {
+  if places <= 100.0 { return value.to_fixed(places.to_int_clamped(0, 100)) }
+  printf.format_double(value, 'e', (places + value.abs().log10().floor()).to_int_clamped(0, 16))
 }
 
 fn fit_line(found: Estimate) -> Text {
