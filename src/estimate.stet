@@ -28,12 +28,14 @@ pub type AmbiguousScores {}
 pub fn estimate(meet: Meet, max_iterations: Int) -> Estimate {
   claim (fails separation.Refusal) == (separation.refusal(meet.assignments()) is not none)
   claim if fails separation.Refusal(reason) { separation.is_true_of(reason, meet.assignments()) }
+  claim before search.best_split(fit, _) { AdditiveFit.new(meet) returned fit }
 
-  // Unless a formula gave the answer, it's the split that the search found.
+  // Unless a formula gave the answer, it's the split that the search found, with any rival.
   claim if succeeds {
     (any sole_source returned some(exact) { identical(result, exact) })
       or (any search.best_split(fit, _) returned found {
         identical(result.variances, variances_at(fit, found.best))
+          and identical(result.rival, found.rival.map(other => variances_at(fit, other)))
       })
   }
 

@@ -24,6 +24,11 @@ table label(source: Source) -> Str {
 }
 
 pub fn text(meet: Meet, found: Estimate) -> Text {
+  // The table and the notes are this estimate's.
+  claim before rows(variances) { identical(variances, found.variances) }
+  claim before unicode.format_table(cells, _) { rows returned cells }
+  claim notes(meet, found) returned _
+
   counts =
     "Scores: {meet.scores.size}   Routines: {meet.routine_count}   Judges: {meet.judge_count}"
   table = unicode.format_table(rows(found.variances), [:left, :right, :right, :right])
@@ -111,6 +116,9 @@ fn notes(meet: Meet, found: Estimate) -> List<Note> {
   claim every note in result {
     if note is :tie(rival) { found.rival == rival }
   }
+
+  // So is every row that could hide others.
+  claim result.has(:doubtful(meet.doubtful_lines)) == not meet.doubtful_lines.is_empty()
 
   var all = List<Note>()
   for source in Source.all {
