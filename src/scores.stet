@@ -196,7 +196,6 @@ fn read_scores(edit rows: csv.Reader, layout: Layout) -> Meet {
 
   while next_filled_row(edit rows) {
     invariant rows.separator_byte() == layout.separator and not rows.is_exact()
-    invariant scores.size <= filled.size
     invariant filled[scores.size..] == filled_rows(rows.remaining(), layout.separator)
     invariant every at, score in scores { has_points(filled[at], layout, score.points) }
     invariant is_numbering(judges) and is_numbering(routines)
