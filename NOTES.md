@@ -7,9 +7,15 @@
 - **What if the scores have no noise at all?** Then the likelihood grows without limit as the noise
   variance goes to zero, and strictly has no maximum. The report gives the limit of the fit, with the
   noise as a boundary estimate, and says so.
-- **What if two different splits fit equally well?** That happens in tiny, symmetric files. The
+- **What if two different splits fit equally well?** That happens in tiny or symmetric files. The
   report gives one, and warns of the other. Splits differ if any variance's share does, by 1% of
-  itself.
+  itself. A second peak that's only slightly lower gets no warning, even if it blames the other source.
+- **What if scores differ only between groups that share no judge and no routine?** Either routines
+  or judges could explain them exactly, so the meet is refused, though the spec only refuses
+  assignments. The alternative is the limit of the fit, which blames whichever there are fewer of.
+- **How alike must two names be?** Only case and the spaces around them are ignored. So "Ann Li" with
+  two spaces is another judge, and so is the Turkish "IŞIK" beside "Işık". Only the report's counts
+  show it. The alternative is to list the judges in the report.
 - **May a quoted cell run over several lines?** CSV allows it, but two stray quotes, such as ditto
   marks, would hide the scores between them. So such a row is refused if both quotes stand alone as
   ditto marks do, or if more than one of its lines reads as a whole row with a score. Otherwise it's
@@ -32,7 +38,5 @@
 - A score is 0, or has a size from 1e-100 to 1e100, so that every variance fits in a float.
 - Scores count as fitting exactly if they miss by no more than about 1e-15 of the largest score.
 - If every score is the same, all three variances are boundary estimates, and have no shares.
-- If scores differ only between groups that share no judge and no routine, either routines or judges
-  could explain them exactly, so the meet is refused even though its assignments are separable.
-- Other meets with such separate groups are fitted with one common mean, and the report says so.
+- Groups that share no judge and no routine are fitted with one common mean, and the report says so.
 - A variance so small that it adds less than the tolerance to the likelihood may be reported as zero.
