@@ -35,7 +35,7 @@ fn bad_input(message: Str) -> Failure { Failure { exit: :bad_input, message } }
 
 fn read_meet(file: cli.FileOrDash) -> Meet {
   // All that was read is parsed, and all that was parsed is returned.
-  claim before scores.parse(text) {
+  claim before scores.parse(text, _) {
     any io.Reader.read_all returned bytes { text.bytes == bytes }
   }
 
@@ -47,6 +47,12 @@ fn read_meet(file: cli.FileOrDash) -> Meet {
   scores.parse(scores.decode(bytes)) catch e {
     match e {
       scores.BadLine(bad) => fail bad_input("line {bad.line}: {bad.problem.message}")
+      scores.BadEventColumn(bad) => {
+        count = if bad.is_repeated { "more than one" } else { "no" }
+        fail bad_input(
+          "line {bad.line}: --event names \"{bad.heading}\", but the header has {count} such column"
+        )
+      }
       csv.ParseError(bad) => fail bad_input("line {bad.line}: {bad.kind.message()}")
     }
   }

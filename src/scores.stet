@@ -5,14 +5,16 @@ import unicode
 // The range keeps every variance, which is in squared units, well inside what a float can hold.
 pub type Points = F64 where it == 0.0 or 1e-100 <= it.abs() <= 1e100
 
-// Who scored what. Judges and routines are each numbered from 0, as they first appear.
-pub data Assignment { judge: Size, routine: Size }
+// Who scored what. Judges, routines and events are each numbered from 0, as they first appear. A
+// routine belongs to one event, and a meet that's read without events is all event 0.
+pub data Assignment { judge: Size, routine: Size, event: Size = 0 }
 
 pub data Score { assignment: Assignment, points: Points, line: Size }
 
 pub data Meet {
   judge_count: Size,
   routine_count: Size,
+  event_names: List<Text>?,  // as they first appear, or none if the meet was read without events
   scores: List<Score>,
   doubtful_lines: List<Size>,  // where a row starts that could be several, joined by stray quotes
 }
@@ -24,12 +26,18 @@ pub table Problem | message: Str {
   ditto_mark      | "a ditto mark stands for a name. Write the name out"
   no_judge        | "the judge is blank"
   no_routine      | "the routine is blank"
+  no_event        | "the event is blank"
   no_score        | "the score is blank. If none was given, leave the row out"
   not_a_number    | "the score isn't a number"
   out_of_range    | "the size of a score must be 0, or from 1e-100 to 1e100"
 }
 
 pub data BadLine { line: Size, problem: Problem }
+
+// The header doesn't have the events' heading, or has it more than once.
+pub data BadEventColumn { line: Size, heading: Text, is_repeated: Bool }
+
+pub fn Meet.event_count(self) -> Size { @event_names?.size else 1 }
 
 pub fn Meet.assignments(self) -> List<Assignment> {
   claim result.size == @scores.size
@@ -60,21 +68,21 @@ spec fn filled_rows(text: [u8], separator: u8) -> List<List<List<u8>>> {
   csv.table_of(text, separator).filter(cells => not is_empty_row(cells))
 }
 
-pub fn parse(text: Str) -> Meet {
+pub fn parse(text: Str, event_heading: Str? = none) -> Meet {
   // Every row that isn't empty is a score, apart from the header.
   claim if succeeds {
     result.scores.size + 1 == filled_rows(csv.without_bom(text, true), separator_of(text)).size
   }
 
   // The claims on `read_header` and `read_scores` say what's in those scores.
-  claim before read_scores(_, layout) { last read_header returned layout }
+  claim before read_scores(_, layout) { last read_header(_, _, event_heading) returned layout }
   claim if succeeds {
     any read_scores returned meet { identical(result, meet) }
   }
 
   separator = separator_of(text)
   var rows = csv.reader(text, separator)
-  layout = read_header(edit rows, separator)
+  layout = read_header(edit rows, separator, event_heading)
   read_scores(edit rows, layout)
 }
 
@@ -84,17 +92,24 @@ const separators: List<csv.Separator> = [',', ';', '\t', '|']
 fn separator_of(text: Str) -> csv.Separator {
   for separator in separators {
     var rows = csv.reader(text, separator)
-    _ = read_header(edit rows, separator) catch _ { continue }
+    _ = read_header(edit rows, separator, none) catch _ { continue }
     return separator
   }
 
   csv.guess_separator(text)
 }
 
-// The positions of the three columns, how many columns there are, and what separates them.
-data Layout { judge: Size, routine: Size, score: Size, width: Size, separator: csv.Separator }
+// The positions of the columns that are read, how many columns there are, and what separates them.
+data Layout {
+  judge: Size,
+  routine: Size,
+  score: Size,
+  event: Size?,
+  width: Size,
+  separator: csv.Separator,
+}
 
-fn read_header(edit rows: csv.Reader, separator: csv.Separator) -> Layout {
+fn read_header(edit rows: csv.Reader, separator: csv.Separator, event_heading: Str?) -> Layout {
   proved require rows.separator_byte() == separator and not rows.is_exact()
   spec filled = filled_rows((old rows).remaining(), separator)
   claim rows.separator_byte() == separator and not rows.is_exact()
@@ -115,11 +130,18 @@ fn read_header(edit rows: csv.Reader, separator: csv.Separator) -> Layout {
       and unicode.name_key(rows.row[result.score]) == "score"
   }
 
+  // So is the events' column, which is read only if it was asked for.
+  claim if succeeds {
+    result.event.map(column => unicode.name_key(rows.row[column]))
+      == event_heading.map(heading => unicode.name_key(heading))
+  }
+
   if not next_filled_row(edit rows) { fail BadLine { line: 1, problem: :bad_header } }
   layout = Layout {
     judge: find_column(rows, "judge"),
     routine: find_column(rows, "routine"),
     score: find_column(rows, "score"),
+    event: if event_heading is some(heading) { find_event_column(rows, heading) } else { none },
     width: rows.row.size,
     separator,
   }
@@ -147,14 +169,22 @@ spec fn name_in(cells: [List<u8>], column: Size) -> Text? {
   unicode.name_key(try cell.utf8())
 }
 
+spec fn event_in(cells: [List<u8>], layout: Layout) -> Text? { name_in(cells, try layout.event) }
+
 spec fn has_problem(cells: [Text], layout: Layout, problem: Problem) -> Bool {
   match problem {
     :not_utf8 | :bad_header => false
     :joined_rows => cells.any(cell => cell.has('\n'))
     :ditto_mark => (cells.get(layout.judge) is some(judge) and is_ditto_mark(judge))
       or (cells.get(layout.routine) is some(routine) and is_ditto_mark(routine))
+      or (layout.event is some(column)
+        and cells.get(column) is some(event)
+        and is_ditto_mark(event))
     :no_judge => cells.get(layout.judge) is some(name) and unicode.name_key(name).is_empty()
     :no_routine => cells.get(layout.routine) is some(name) and unicode.name_key(name).is_empty()
+    :no_event => layout.event is some(column)
+      and cells.get(column) is some(name)
+      and unicode.name_key(name).is_empty()
     :no_score | :not_a_number | :out_of_range => cells.get(layout.score) is some(cell)
       and parse_points(cell, layout.separator) fails found
       and found == problem
@@ -171,14 +201,18 @@ fn read_scores(edit rows: csv.Reader, layout: Layout) -> Meet {
     every at, score in result.scores { has_points(filled[at], layout, score.points) }
   }
 
-  // Two scores have the same judge exactly if their rows name the same one. So too for routines.
+  // Two scores have the same judge exactly if their rows name the same one. So too for events,
+  // and for routines within an event.
   claim if succeeds {
     every k, later in result.scores {
       every i, earlier in result.scores[..k] {
         (earlier.assignment.judge == later.assignment.judge)
             == (name_in(filled[i], layout.judge) == name_in(filled[k], layout.judge))
+          and (earlier.assignment.event == later.assignment.event)
+            == (event_in(filled[i], layout) == event_in(filled[k], layout))
           and (earlier.assignment.routine == later.assignment.routine)
-            == (name_in(filled[i], layout.routine) == name_in(filled[k], layout.routine))
+            == (earlier.assignment.event == later.assignment.event
+              and name_in(filled[i], layout.routine) == name_in(filled[k], layout.routine))
       }
     }
   }
@@ -188,7 +222,8 @@ fn read_scores(edit rows: csv.Reader, layout: Layout) -> Meet {
     bad.line == rows.line and has_problem(rows.row, layout, bad.problem)
   }
 
-  var judges = Map<Text, Size>(), routines = Map<Text, Size>(), scores = List<Score>()
+  var judges = Numbers(), routines = Numbers(), events = Numbers()
+  var scores = List<Score>(), event_names = List<Text>()
 
   // The reader is still on the header.
   var doubtful_lines = List<Size>()
@@ -198,14 +233,24 @@ fn read_scores(edit rows: csv.Reader, layout: Layout) -> Meet {
     invariant rows.separator_byte() == layout.separator and not rows.is_exact()
     invariant filled[scores.size..] == filled_rows(rows.remaining(), layout.separator)
     invariant every at, score in scores { has_points(filled[at], layout, score.points) }
-    invariant is_numbering(judges) and is_numbering(routines)
+    invariant is_numbering(judges) and is_numbering(routines) and is_numbering(events)
     invariant every at, score in scores {
-      name_in(filled[at], layout.judge) is some(name) and judges.get(name) == score.assignment.judge
+      name_in(filled[at], layout.judge) is some(name)
+        and judges.get((0, name)) == score.assignment.judge
     }
 
     invariant every at, score in scores {
       name_in(filled[at], layout.routine) is some(name)
-        and routines.get(name) == score.assignment.routine
+        and routines.get((score.assignment.event, name)) == score.assignment.routine
+    }
+
+    invariant every at, score in scores {
+      if layout.event is none {
+        score.assignment.event == 0
+      } else {
+        event_in(filled[at], layout) is some(name)
+          and events.get((0, name)) == score.assignment.event
+      }
     }
 
     line = rows.line
@@ -224,16 +269,31 @@ fn read_scores(edit rows: csv.Reader, layout: Layout) -> Meet {
 
     judge = number_of(edit judges, rows.row[layout.judge])
       else fail BadLine { line, problem: :no_judge }
-    routine = number_of(edit routines, rows.row[layout.routine])
+
+    var event: Size = 0
+    if layout.event is some(column) {
+      name = rows.row[column]
+      if is_ditto_mark(name) { fail BadLine { line, problem: :ditto_mark } }
+      event = number_of(edit events, name) else fail BadLine { line, problem: :no_event }
+      if event == event_names.size { event_names.push(unicode.trim(name)) }
+    }
+
+    routine = number_of(edit routines, rows.row[layout.routine], event)
       else fail BadLine { line, problem: :no_routine }
     points = parse_points(rows.row[layout.score], layout.separator) catch problem {
       fail BadLine { line, problem }
     }
 
-    scores.push(Score { assignment: Assignment { judge, routine }, points, line })
+    scores.push(Score { assignment: Assignment { judge, routine, event }, points, line })
   }
 
-  Meet { judge_count: judges.size, routine_count: routines.size, scores, doubtful_lines }
+  Meet {
+    judge_count: judges.size,
+    routine_count: routines.size,
+    event_names: if layout.event is none { none } else { event_names },
+    scores,
+    doubtful_lines,
+  }
 }
 
 // A spreadsheet writes an empty row as a line of separators, which this skips.
@@ -271,6 +331,12 @@ fn find_column(rows: csv.Reader, name: Str) -> Size {
   }
 
   column
+}
+
+fn find_event_column(rows: csv.Reader, heading: Str) -> Size {
+  find_column(rows, unicode.name_key(heading)) catch e {
+    fail BadEventColumn { line: rows.line, heading, is_repeated: e is csv.ParseError(_) }
+  }
 }
 
 // Two stray quotes, such as ditto marks, make one valid cell of everything between them, and the
@@ -311,21 +377,24 @@ fn is_ditto_mark(cell: Str) -> Bool {
   unicode.trim(cell) is "\"" | "''" | "“" | "”" | "„" | "\u{2033}" | "\u{3003}"
 }
 
+// A name is looked up within a scope, which for a routine is its event, and otherwise is 0.
+type Numbers = Map<(Size, Text), Size>
+
 // Every name has its own number, and they run from 0 with no gaps.
-spec fn is_numbering(numbers: Map<Text, Size>) -> Bool {
+spec fn is_numbering(numbers: Numbers) -> Bool {
   every name, number in numbers {
     number < numbers.size and every other, its in numbers { (its == number) == (other == name) }
   }
 }
 
 // Gives a new name the next number. Returns none for a blank name.
-fn number_of(edit numbers: Map<Text, Size>, name: Str) -> Size? {
+fn number_of(edit numbers: Numbers, name: Str, scope: Size = 0) -> Size? {
   claim if is_numbering(old numbers) { is_numbering(numbers) }
 
   key = unicode.name_key(name)
   if key.is_empty() { return none }
   next = numbers.size
-  numbers.get_or_insert(key, next)
+  numbers.get_or_insert((scope, key), next)
 }
 
 fn parse_points(cell: Str, separator: csv.Separator) -> Points {

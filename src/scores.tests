@@ -220,3 +220,46 @@ test "damaged input is read or refused, and never panics" (position: u16, new_by
   meet = parse(input.utf8_lossy()) catch _ { return }
   expect meet.scores.all(score => score.assignment.judge < meet.judge_count)
 }
+
+test "an event has its own routines, but shares its judges" {
+  text = "judge,routine,score, APPARATUS\nAnn,Mia,9, Beam \nAnn,Mia,8,floor\nBo,mia,7,BEAM\n"
+  meet = parse(text, "Apparatus ")
+  expect meet.event_names == ["Beam", "floor"]
+  expect meet.assignments().map(each => (each.judge, each.routine, each.event))
+    == [(0, 0, 0), (0, 1, 1), (1, 0, 0)]
+}
+
+test "a column of events is ignored unless it's asked for" {
+  meet = parse("judge,routine,score,event,event\nAnn,Mia,9,beam,\nAnn,Mia,8,'',floor\n")
+  expect meet.event_names is none and meet.event_count() == 1 and meet.routine_count == 1
+}
+
+test "the events' heading has to be in the header once" {
+  (headings, is_repeated) = each(("a, b, c, d, e", false), ("event; Event", true))
+  expect parse("\njudge;routine;score;{headings}\n", "event") fails BadEventColumn {
+    line: 2,
+    heading: "event",
+    is_repeated,
+  }
+}
+
+test "a blank or a ditto mark in place of an event is refused with its line" {
+  (cell, problem) = each(("", Problem.no_event), (" ", :no_event), ("\"\"\"\"", :ditto_mark))
+  text = "judge,routine,score,event\nAnn,Mia,9,beam\nBo,Mia,8,{cell}\n"
+  expect parse(text, "event") fails BadLine { line: 3, problem }
+}
+
+test "every row's event is read back" (rows: List<(Name, Name)>) {
+  var text = "event,judge,routine,score\n"
+  for (event, routine) in rows { text.add("E{event},Ann,R{routine},9\n") }
+
+  meet = parse(text, "event")
+  names = meet.event_names else panic("events were asked for")
+  expect names == Set.of(rows.map(row => "E{row.0}")).keys()
+  for i, one in meet.assignments() {
+    expect names[one.event] == "E{rows[i].0}"
+    for k, other in meet.assignments() {
+      expect (one.routine == other.routine) == (rows[i] == rows[k])
+    }
+  }
+}
