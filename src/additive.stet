@@ -3,12 +3,14 @@
 // What's left over is pure noise, and is independent of the levels. So the likelihood needs only
 // the levels and the leftover's sum of squares, and never has to look at the scores again.
 import math
-import ./network { Network }
+import ./baselines { Baselines }
+import ./network { Network, residuals }
 import ./scores { Meet }
 
-// Everything is in standard units, in which a score is `(points - center) / unit`. The network has
-// a node for each routine and then one for each judge, and a resistor for each score.
+// Everything is in standard units, in which a score is `(remainder - center) / unit`. The network
+// has a node for each routine and then one for each judge, and a resistor for each score.
 pub type AdditiveFit {
+  pub readonly baselines: Baselines,
   pub readonly center: F64,
   pub readonly unit: F64,
   pub readonly score_count: Size,
@@ -22,9 +24,10 @@ pub type AdditiveFit {
 pub fn AdditiveFit.new(meet: Meet) -> AdditiveFit {
   require not meet.scores.is_empty()
 
+  baselines = Baselines(meet)
   var low = F64.infinity(), high = -F64.infinity()
-  for score in meet.scores {
-    (low, high) = (min(low, score.points), max(high, score.points))
+  for remainder in baselines.remainders {
+    (low, high) = (min(low, remainder), max(high, remainder))
   }
 
   center = (low + high) / 2.0
@@ -34,30 +37,18 @@ pub fn AdditiveFit.new(meet: Meet) -> AdditiveFit {
     score => (score.assignment.routine, Size(meet.routine_count + score.assignment.judge))
   )
   network = Network(meet.routine_count + meet.judge_count, ends)
-  values = meet.scores.map(score => (score.points - center) / unit)
-
-  // The second pass fits what the first one's rounding left behind.
-  var levels = List.filled(network.nodes.size, 0.0)
-  for _ in 0..2 {
-    var currents = List.filled(levels.size, 0.0)
-    for at, residual in residuals(values, ends, levels) {
-      currents[ends[at].0] += residual
-      currents[ends[at].1] -= residual
-    }
-
-    for node, change in network.potentials(currents) { levels[node] += change }
-  }
-
-  levels = anchored(levels, network.groups(), meet.routine_count)
+  values = baselines.remainders.map(remainder => (remainder - center) / unit)
+  levels = anchored(network.least_squares(ends, values), network.groups(), meet.routine_count)
 
   // A decimal such as 9.1 isn't exactly a float, so scores that add up on paper miss by this much.
-  var largest = max(low.abs(), high.abs()) / unit
+  var largest = max(baselines.largest, max(low.abs(), high.abs())) / unit
   for level in levels { largest = max(largest, level.abs()) }
   rounding = 4.0 * F64.epsilon() * largest
   leftover = residuals(values, ends, levels)
   is_exact = leftover.all(residual => residual.abs() <= rounding)
 
   AdditiveFit {
+    baselines,
     center,
     unit,
     score_count: values.size,
@@ -85,10 +76,6 @@ fn relative_to(levels: [F64], groups: [Size], start: Size, end: Size) -> List<F6
   var anchors = List.filled(levels.size, 0.0)
   for node in start..end { anchors[groups[node]] = levels[node] }
   List.filled_by(levels.size, node => levels[node] - anchors[groups[node]])
-}
-
-fn residuals(values: [F64], ends: [(Size, Size)], levels: [F64]) -> List<F64> {
-  List.filled_by(values.size, at => values[at] - (levels[ends[at].0] - levels[ends[at].1]))
 }
 
 // The degrees of freedom of the leftover: how many more scores there are than the levels can match.

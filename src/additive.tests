@@ -30,3 +30,13 @@ test "no level could fit its scores better" (first: Row, rest: List<Row>) {
   expect pull.all(total => total.abs() < 1e-9)
   expect fit.residual_freedom() > 0 or fit.residual_squares == 0.0
 }
+
+test "decimals that add up on paper leave nothing, however far apart the events are" {
+  fit = AdditiveFit(meet_of("A1=0.1 B1=0.3 A2=0.7 B2=0.9 | A1=90000.6 B1=90000.8"))
+  expect fit.residual_squares == 0.0
+}
+
+test "a huge score in an event of its own doesn't make the others' noise look like rounding" {
+  fit = AdditiveFit(meet_of("A1=1e100 | A1=9 B1=8 A2=7 B2=4 A3=5 B3=3"))
+  expect (fit.residual_squares * fit.unit * fit.unit).is_near(1.0, 1e-12)
+}

@@ -120,3 +120,24 @@ pub fn Network.potentials(self, take currents: List<F64>) -> List<F64> {
 
   potentials
 }
+
+// Returns the levels whose differences across the network's resistors best match `values`.
+pub fn Network.least_squares(self, resistors: [(Size, Size)], values: [F64]) -> List<F64> {
+  // The second pass fits what the first one's rounding left behind.
+  var levels = List.filled(@nodes.size, 0.0)
+  for _ in 0..2 {
+    var currents = List.filled(levels.size, 0.0)
+    for at, residual in residuals(values, resistors, levels) {
+      currents[resistors[at].0] += residual
+      currents[resistors[at].1] -= residual
+    }
+
+    for node, change in @potentials(currents) { levels[node] += change }
+  }
+
+  levels
+}
+
+pub fn residuals(values: [F64], ends: [(Size, Size)], levels: [F64]) -> List<F64> {
+  List.filled_by(values.size, at => values[at] - (levels[ends[at].0] - levels[ends[at].1]))
+}
