@@ -15,7 +15,12 @@ pub type AdditiveFit {
   pub readonly unit: F64,
   pub readonly score_count: Size,
   pub readonly routine_count: Size,
+  pub readonly routine_events: List<Size>,
+  // how many more levels routines add to those of events and judges
+  pub readonly routine_freedom: Int,
   pub readonly network: Network,
+  // if there are several, each has a hub joined to its routines
+  pub readonly with_events: Network?,
   pub readonly levels: List<F64>,
   pub readonly rounding: F64,          // scores that differ by no more than this count as equal
   pub readonly residual_squares: F64,  // exactly 0 if all that's left over is rounding
@@ -38,7 +43,16 @@ pub fn AdditiveFit.new(meet: Meet) -> AdditiveFit {
   )
   network = Network(meet.routine_count + meet.judge_count, ends)
   values = baselines.remainders.map(remainder => (remainder - center) / unit)
-  levels = anchored(network.least_squares(ends, values), network.groups(), meet.routine_count)
+  routine_freedom = meet.routine_count
+    - network.group_count()
+    - meet.event_count()
+    + Set.of(baselines.circuits).size
+  levels = anchored(
+    network.least_squares(ends, values),
+    network.groups(),
+    meet.routine_count,
+    routine_freedom,
+  )
 
   // A decimal such as 9.1 isn't exactly a float, so scores that add up on paper miss by this much.
   var largest = max(baselines.largest, max(low.abs(), high.abs())) / unit
@@ -47,13 +61,31 @@ pub fn AdditiveFit.new(meet: Meet) -> AdditiveFit {
   leftover = residuals(values, ends, levels)
   is_exact = leftover.all(residual => residual.abs() <= rounding)
 
+  var routine_events = List.filled(meet.routine_count, Size(0))
+  for score in meet.scores {
+    routine_events[score.assignment.routine] = score.assignment.event
+  }
+
+  with_events = if meet.event_count() == 1 {
+    none
+  } else {
+    spokes = List.filled_by(
+      meet.routine_count,
+      routine => (Size(routine), Size(levels.size + routine_events[routine])),
+    )
+    Network(levels.size + meet.event_count(), ends + spokes, meet.event_count())
+  }
+
   AdditiveFit {
     baselines,
     center,
     unit,
     score_count: values.size,
     routine_count: meet.routine_count,
+    routine_events,
+    routine_freedom,
     network,
+    with_events,
     levels,
     rounding,
     residual_squares: if is_exact { 0.0 } else { math.exact_dot(leftover, leftover) },
@@ -63,8 +95,15 @@ pub fn AdditiveFit.new(meet: Meet) -> AdditiveFit {
 // Adding a constant to all of a group's levels changes no fitted score. If the judges' levels are
 // nearly equal, or the routines' are, this moves those next to 0, where floats are finest, so that
 // the likelihood's arithmetic doesn't round their differences away.
-fn anchored(levels: [F64], groups: [Size], routine_count: Size) -> List<F64> {
-  by_routine = relative_to(levels, groups, 0, routine_count)
+fn anchored(levels: [F64], groups: [Size], routine_count: Size, routine_freedom: Int) -> List<F64> {
+  var by_routine = relative_to(levels, groups, 0, routine_count)
+
+  // If routines add nothing, a group's differ only by rounding. That has to go, since the best fit
+  // may have neither routine variance nor noise to explain it.
+  if routine_freedom == 0 {
+    for routine in 0..routine_count { by_routine[routine] = 0.0 }
+  }
+
   by_judge = relative_to(levels, groups, routine_count, levels.size)
   routine_spread = math.sum_of(by_routine[..routine_count], level => level * level)
   judge_spread = math.sum_of(by_judge[routine_count..], level => level * level)
@@ -77,6 +116,8 @@ fn relative_to(levels: [F64], groups: [Size], start: Size, end: Size) -> List<F6
   for node in start..end { anchors[groups[node]] = levels[node] }
   List.filled_by(levels.size, node => levels[node] - anchors[groups[node]])
 }
+
+pub fn AdditiveFit.event_count(self) -> Size { @baselines.levels.size }
 
 // The degrees of freedom of the leftover: how many more scores there are than the levels can match.
 pub fn AdditiveFit.residual_freedom(self) -> Int {

@@ -56,10 +56,11 @@ fn from_search(fit: AdditiveFit, best: Point, rival: Point?) -> Estimate {
 
   at_best = likelihood.evaluate(fit, best.split)
   deviance = at_best.deviance + 2.0 * F64(likelihood.contrast_count(fit)) * fit.unit.ln()
+  mean = likelihood.means(fit, best.split)[0]
   Estimate {
     variances: variances_at(fit, best),
-    mean: fit.center + fit.unit * at_best.mean,
-    mean_error: fit.unit * at_best.mean_variance.sqrt(),
+    mean: mean.value,
+    mean_error: mean.error,
     log_likelihood: if likelihood.is_noiseless(fit) { none } else { -deviance / 2.0 },
     rival: rival.map(other => variances_at(fit, other)),
     group_count: fit.network.group_count(),

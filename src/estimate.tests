@@ -71,8 +71,8 @@ test "scores that differ only between separate groups are refused" {
 }
 
 fn expect_same_mean(found: Estimate, expected: textbook.Textbook, fraction: F64) {
-  error = expected.mean_variance.sqrt()
-  expect found.mean.is_near(expected.mean, fraction * error)
+  error = expected.mean_variances[0].sqrt()
+  expect found.mean.is_near(expected.means[0], fraction * error)
   expect found.mean_error.is_near(error, fraction * error)
 }
 

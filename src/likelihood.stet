@@ -1,12 +1,14 @@
 // The restricted likelihood of a split of the variance, without any matrix of scores by scores.
 //
 // The model is a network of resistors, each with a variance as its resistance. Every score joins
-// its routine to its judge, every routine is tied to the overall mean, and every judge is tied to
-// zero. Nothing joins the mean to zero, since it's unknown, and that makes the likelihood a
+// its routine to its judge, every routine is tied to its event's mean, and every judge is tied to
+// zero. Nothing joins a mean to zero, since it's unknown, and that makes the likelihood a
 // restricted one. Its log determinant is the sum of the logs of the resistances and of the pivots,
 // and its quadratic form is the power that the network uses.
+import arrays
 import math
 import ./additive { AdditiveFit }
+import ./network { Network }
 
 pub type Source = routine | judge | noise
 
@@ -21,8 +23,11 @@ const almost_zero = 1e-60
 const negligible_conductance = 1e-200
 
 // `deviance` is -2 times the restricted log-likelihood when the split is multiplied by `factor`,
-// which is the best common factor for it. All of these are in the additive fit's standard units.
-pub data Evaluation<T> { deviance: T, factor: T, mean: T, mean_variance: T }
+// which is the best common factor for it. Both are in the additive fit's standard units.
+pub data Evaluation<T> { deviance: T, factor: T }
+
+// An event's fitted mean and its standard error, in the units of the scores.
+pub data Mean { value: F64, error: F64 }
 
 // If the scores leave no residual though they could have, the likelihood grows without limit as the
 // noise goes to 0. Then the noise is 0, and the only question is how to split the rest.
@@ -33,22 +38,65 @@ pub fn is_noiseless(fit: AdditiveFit) -> Bool {
 // The number of independent differences between scores that the likelihood covers. The infinite
 // part of a noiseless fit is left out, since it doesn't depend on the other two variances.
 pub fn contrast_count(fit: AdditiveFit) -> Int {
-  fit.score_count - 1 - if is_noiseless(fit) { fit.residual_freedom() } else { 0 }
+  fit.score_count - fit.event_count() - if is_noiseless(fit) { fit.residual_freedom() } else { 0 }
 }
 
 // T is F64, or a dual number to get derivatives too.
 pub fn evaluate<T: Smooth>(fit: AdditiveFit, split: [T; 3]) -> Evaluation<T> {
-  [routine, judge, noise] = split
-  (routine_leak, judge_leak, conductance) =
-    (1.0 / (routine + almost_zero), 1.0 / (judge + almost_zero), 1.0 / (noise + almost_zero))
-  leaks = List.filled_by(fit.levels.size, node => if node < fit.routine_count {
-    routine_leak
+  conductances = conductances_of(split)
+  var Sums { power, log_determinant } = if fit.with_events is some(network) {
+    reduce_events(fit, network, conductances).sums
   } else {
-    judge_leak
+    reduce_to_mean(fit, conductances).0
+  }
+
+  contrasts = F64(contrast_count(fit))
+  power.add(conductances.score * fit.residual_squares)
+  log_determinant.add(-conductances.score.ln() * (contrasts + F64(fit.event_count())))
+  factor = power.sum / contrasts
+  Evaluation {
+    deviance: log_determinant.sum + ((factor * math.tau).ln() + 1.0) * contrasts,
+    factor,
+  }
+}
+
+// Returns each event's mean, when the split is multiplied by its best factor.
+pub fn means(fit: AdditiveFit, split: Split) -> List<Mean> {
+  conductances = conductances_of(split)
+  ties = if fit.with_events is some(network) {
+    means_to_zero(reduce_events(fit, network, conductances), network, fit.levels.size)
+  } else {
+    [reduce_to_mean(fit, conductances).1]
+  }
+
+  factor = evaluate(fit, split).factor
+  List.filled_by(ties.size, event => Mean {
+    value: fit.baselines.levels[event] + (fit.center + fit.unit * ties[event].offset),
+    error: fit.unit * (factor / ties[event].conductance).sqrt(),
+  })
+}
+
+data Conductances<T> { routine: T, judge: T, score: T }
+
+fn conductances_of<T: Smooth>(split: [T; 3]) -> Conductances<T> {
+  [routine, judge, score] = arrays.map(split, variance => 1.0 / (variance + almost_zero))
+  Conductances { routine, judge, score }
+}
+
+// What removing the nodes adds up to. The scores' own resistances and leftover aren't in it yet.
+data Sums<T: Smooth> { power: Total<T>, log_determinant: Total<T> }
+
+// Removes every routine and judge of a single event, which leaves one tie from its mean to zero. No
+// link between two of them ever has a battery, so this is much faster than `reduce_events`.
+fn reduce_to_mean<T: Smooth>(fit: AdditiveFit, conductances: Conductances<T>) -> (Sums<T>, Tie<T>) {
+  leaks = List.filled_by(fit.levels.size, node => if node < fit.routine_count {
+    conductances.routine
+  } else {
+    conductances.judge
   })
 
   network = fit.network
-  elimination = network.eliminate(conductance, leaks)
+  elimination = network.eliminate(conductances.score, leaks)
 
   absent = Tie<T> { conductance: 0.0, offset: 0.0 }
   var to_mean = List.filled(leaks.size, absent), to_zero = List.filled(leaks.size, absent)
@@ -71,17 +119,110 @@ pub fn evaluate<T: Smooth>(fit: AdditiveFit, split: [T; 3]) -> Evaluation<T> {
     log_determinant.add((total / leaks[from]).ln())
   }
 
-  contrasts = F64(contrast_count(fit))
-  power.add(conductance * fit.residual_squares)
   log_determinant.add(mean_to_zero.conductance.ln())
-  log_determinant.add(-conductance.ln() * (contrasts + 1.0))
-  factor = power.sum / contrasts
-  Evaluation {
-    deviance: log_determinant.sum + ((factor * math.tau).ln() + 1.0) * contrasts,
-    factor,
-    mean: mean_to_zero.offset,
-    mean_variance: factor / mean_to_zero.conductance,
+  (Sums { power, log_determinant }, mean_to_zero)
+}
+
+// Each node's whole conductance when it's removed, and its ties then, along links and to zero.
+data Reduction<T: Smooth> {
+  sums: Sums<T>,
+  totals: List<T>,
+  ties: List<Tie<T>>,
+  to_zero: List<Tie<T>>,
+}
+
+// With several events, each mean is a node that's removed in its turn, so that many events take
+// little more time than a few. Its turn comes after its routines'. Otherwise a routine variance of
+// 0 would leave loops of infinite conductance among them, where rounding would use infinite power.
+fn reduce_events<T: Smooth>(
+  fit: AdditiveFit,
+  network: Network,
+  conductances: Conductances<T>,
+) -> Reduction<T> {
+  absent = Tie<T> { conductance: 0.0, offset: 0.0 }
+  var totals = List.filled(network.nodes.size, absent.conductance)
+  var ties = List.filled(network.links.size, absent), to_zero = List.filled(totals.size, absent)
+  var tie_to = List.filled(totals.size, absent), power = Total<T> {}, log_determinant = Total<T> {}
+  for from in network.order {
+    node = network.nodes[from]
+    for link in network.links[node.first_link..node.end_link] {
+      tie_to[link.to] = if link.to >= fit.levels.size and link.resistors > 0 {
+        Tie<T> { conductance: conductances.routine, offset: absent.offset + fit.levels[from] }
+      } else {
+        Tie<T> { ..absent, conductance: conductances.score * F64(link.resistors) }
+      }
+    }
+
+    is_judge = fit.routine_count <= from < fit.levels.size
+    if is_judge {
+      to_zero[from] = Tie<T> {
+        conductance: conductances.judge,
+        offset: absent.offset + fit.levels[from],
+      }
+    }
+
+    // A node that was removed joins each two of its neighbors.
+    for link in node.incoming {
+      removed = network.links[link].from
+      (share, offset) = (ties[link].conductance / totals[removed], ties[link].offset)
+      var used =
+        to_zero[from].merge(to_zero[removed].conductance * share, to_zero[removed].offset - offset)
+      for other in link + 1..network.nodes[removed].end_link {
+        tie = ties[other]
+        used += tie_to[network.links[other].to].merge(tie.conductance * share, tie.offset - offset)
+      }
+
+      power.add(used)
+    }
+
+    var total = to_zero[from].conductance
+    for link in node.first_link..node.end_link {
+      ties[link] = tie_to[network.links[link].to]
+      total += ties[link].conductance
+    }
+
+    totals[from] = total
+    if from < fit.routine_count { total /= conductances.routine }
+    if is_judge { total /= conductances.judge }
+    log_determinant.add(total.ln())
   }
+
+  Reduction { sums: Sums { power, log_determinant }, totals, ties, to_zero }
+}
+
+// Returns the one tie that the whole network amounts to, between each event's mean and zero.
+fn means_to_zero(reduction: Reduction<F64>, network: Network, first_event: Size) -> List<Tie<F64>> {
+  Reduction { totals, ties, to_zero, .. } = reduction
+  var potentials = List.filled(totals.size, 0.0)
+  for from in reverse network.order {
+    var pull = to_zero[from].conductance * to_zero[from].offset
+    for link in network.nodes[from].first_link..network.nodes[from].end_link {
+      pull += ties[link].conductance * (potentials[network.links[link].to] + ties[link].offset)
+    }
+
+    potentials[from] = pull / totals[from]
+  }
+
+  var currents = List.filled(totals.size, 0.0), found = List<Tie<F64>>()
+  for event in first_event..totals.size {
+    // A current into the event reaches only the nodes on the path of first links from it.
+    var from = event, resistance = 0.0
+    currents[event] = 1.0
+    loop {
+      (node, current) = (network.nodes[from], replace(edit currents[from], 0.0))
+      resistance += current * current / totals[from]
+      if node.first_link == node.end_link { break }
+      for link in node.first_link..node.end_link {
+        currents[network.links[link].to] += current * ties[link].conductance / totals[from]
+      }
+
+      from = network.links[node.first_link].to
+    }
+
+    found.push(Tie { conductance: 1.0 / resistance, offset: -potentials[event] })
+  }
+
+  found
 }
 
 // A resistor in series with a battery, whose voltage is the offset.
@@ -97,6 +238,14 @@ fn Tie.join<T: Smooth>(edit self, conductance: T, offset: T) -> T {
   @conductance += conductance
   @offset += share * gap
   power
+}
+
+// The same, but it moves the stronger tie's offset, which then keeps its digits even if it's
+// near 0.
+inline fn Tie.merge<T: Smooth>(edit self, conductance: T, offset: T) -> T {
+  if conductance.real() <= @conductance.real() { return @join(conductance, offset) }
+  weaker = replace(edit self, Tie { conductance, offset })
+  @join(weaker.conductance, weaker.offset)
 }
 
 // Kahan's compensated sum. A plain sum of a million terms would drown the fit's tolerance.

@@ -21,7 +21,9 @@ pub data Link { from: Size, to: Size, resistors: Size }
 // has the fraction of that which goes through each link.
 pub data Elimination<T> { totals: List<T>, shares: List<T> }
 
-pub fn Network.new(node_count: Size, resistors: [(Size, Size)]) -> Network {
+// The last `hub_count` nodes are hubs. No resistor joins two of them, and each is removed only
+// after the nodes that its resistors lead to.
+pub fn Network.new(node_count: Size, resistors: [(Size, Size)], hub_count: Size = 0) -> Network {
   var neighbors = List.filled(node_count, List<Size>())
   for (a, b) in resistors {
     neighbors[a].push(b)
@@ -29,7 +31,12 @@ pub fn Network.new(node_count: Size, resistors: [(Size, Size)]) -> Network {
   }
 
   // Removing the least connected nodes first makes few new links.
-  order = List.filled_by(node_count, node => Size(node)).sorted_by(node => neighbors[node].size)
+  var ranks = neighbors.map(each => each.size)
+  for hub in node_count - hub_count..node_count {
+    for node in neighbors[hub] { ranks[hub] = max(ranks[hub], ranks[node]) }
+  }
+
+  order = List.filled_by(node_count, node => Size(node)).sorted_by(node => ranks[node])
   var turn = List.filled(node_count, 0)
   for at, node in order { turn[node] = at }
 

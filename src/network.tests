@@ -17,6 +17,12 @@ test "groups are found" {
   expect network.groups() == [1, 1, 3, 3, 3, 5]
 }
 
+test "a hub is removed after its neighbors, though it has fewer" {
+  resistors: List<(Size, Size)> = [(0, 1), (0, 2), (0, 3), (1, 2), (1, 2), (1, 2)]
+  expect Network(4, resistors).order == [3, 0, 1, 2]
+  expect Network(4, resistors, hub_count: 1).order == [0, 3, 1, 2]
+}
+
 type Place = Int where 0 <= it < 8
 
 test "the potentials drive exactly the given currents" (wires: List<(Place, Place, i8)>) {

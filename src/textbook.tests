@@ -3,14 +3,20 @@
 import math
 import ./scores { Meet }
 
-pub data Textbook { deviance: F64, mean: F64, mean_variance: F64 }
+pub data Textbook { deviance: F64, means: List<F64>, mean_variances: List<F64> }
 
-// The deviance is (n - 1) ln 2π + ln |V| + ln (1' V⁻¹ 1) + (y - mean)' V⁻¹ (y - mean).
+// The deviance is (n - p) ln 2π + ln |V| + ln |X' V⁻¹ X| + r' V⁻¹ r, where X has a column of zeros
+// and ones for each of the p events, and r is each score less its event's fitted mean.
 // Returns none if V is singular.
 pub fn evaluate(meet: Meet, routine: F64, judge: F64, noise: F64) -> Textbook? {
   n = meet.scores.size
   var lower = List.filled(n, List.filled(n, 0.0)), log_determinant = 0.0
-  var ones = List.filled(n, 1.0), points: List<F64> = meet.scores.map(score => F64(score.points))
+  p = meet.event_count()
+  var columns = List.filled_by(
+    p,
+    event => meet.scores.map(score => if score.assignment.event == event { 1.0 } else { 0.0 }),
+  )
+  var points: List<F64> = meet.scores.map(score => F64(score.points))
   for i, a in meet.assignments() {
     for k in 0..=i {
       b = meet.scores[k].assignment
@@ -23,13 +29,31 @@ pub fn evaluate(meet: Meet, routine: F64, judge: F64, noise: F64) -> Textbook? {
     }
 
     log_determinant += 2.0 * lower[i][i].ln()
-    ones[i] = (ones[i] - math.dot(lower[i][..i], ones[..i])) / lower[i][i]
+    for edit ones in columns {
+      ones[i] = (ones[i] - math.dot(lower[i][..i], ones[..i])) / lower[i][i]
+    }
+
     points[i] = (points[i] - math.dot(lower[i][..i], points[..i])) / lower[i][i]
   }
 
-  information = math.dot(ones, ones)
-  mean = math.dot(ones, points) / information
-  squares = math.sum_of_pairs(points, ones, (y, one) => (y - mean * one).powi(2))
-  deviance = F64(n - 1) * math.tau.ln() + log_determinant + information.ln() + squares
-  Textbook { deviance, mean, mean_variance: 1.0 / information }
+  // Gauss-Jordan elimination turns X' V⁻¹ X into its inverse.
+  var inverse = columns.map(one => columns.map(other => math.dot(one, other)))
+  for i in 0..p {
+    pivot = replace(edit inverse[i][i], 1.0)
+    log_determinant += pivot.ln()
+    for edit entry in inverse[i] { entry /= pivot }
+    for k in 0..p {
+      if k == i { continue }
+      multiple = replace(edit inverse[k][i], 0.0)
+      for at in 0..p { inverse[k][at] -= multiple * inverse[i][at] }
+    }
+  }
+
+  means = inverse.map(row => math.dot(row, columns.map(ones => math.dot(ones, points))))
+  for event, ones in columns {
+    for i in 0..n { points[i] -= means[event] * ones[i] }
+  }
+
+  deviance = F64(n - p) * math.tau.ln() + log_determinant + math.dot(points, points)
+  Textbook { deviance, means, mean_variances: List.filled_by(p, event => inverse[event][event]) }
 }
