@@ -2,7 +2,7 @@
 import math
 import ./additive { AdditiveFit }
 import ./descent { Point }
-import ./likelihood { Source }
+import ./likelihood { Mean, Source }
 import ./scores { Assignment, Meet }
 import ./search
 import ./separation
@@ -15,14 +15,14 @@ pub type Variances = [Variance; 3]
 // Only this module can make one.
 pub type Estimate {
   pub readonly variances: Variances,
-  pub readonly mean: F64,
-  pub readonly mean_error: F64,
-  pub readonly log_likelihood: F64?,  // none if the scores fit exactly, so that it has no limit
-  pub readonly rival: Variances?,     // a different split that fits just as well
-  pub readonly group_count: Size,     // groups of judges that share no routine with each other
+  pub readonly means: List<Mean>,      // for each event
+  pub readonly log_likelihood: F64?,   // none if the scores fit exactly, so that it has no limit
+  pub readonly rival: Variances?,      // a different split that fits just as well
+  pub readonly group_count: Size,      // groups of judges that share no routine with each other
+  pub readonly has_split_event: Bool,  // some event has scores in more than one group
 }
 
-// The scores differ only between groups that share no judge and no routine.
+// Apart from event means, the scores differ only between groups that share no judge and no routine.
 pub type AmbiguousScores {}
 
 pub fn estimate(meet: Meet, max_iterations: Int) -> Estimate {
@@ -56,15 +56,21 @@ fn from_search(fit: AdditiveFit, best: Point, rival: Point?) -> Estimate {
 
   at_best = likelihood.evaluate(fit, best.split)
   deviance = at_best.deviance + 2.0 * F64(likelihood.contrast_count(fit)) * fit.unit.ln()
-  mean = likelihood.means(fit, best.split)[0]
   Estimate {
     variances: variances_at(fit, best),
-    mean: mean.value,
-    mean_error: mean.error,
+    means: likelihood.means(fit, best.split),
     log_likelihood: if likelihood.is_noiseless(fit) { none } else { -deviance / 2.0 },
     rival: rival.map(other => variances_at(fit, other)),
     group_count: fit.network.group_count(),
+    has_split_event: has_split_event(fit),
   }
+}
+
+fn has_split_event(fit: AdditiveFit) -> Bool {
+  groups = fit.network.groups()
+  parts =
+    List.filled_by(fit.routine_count, routine => (fit.routine_events[routine], groups[routine]))
+  Set.of(parts).size > fit.event_count()
 }
 
 fn variances_at(fit: AdditiveFit, point: Point) -> Variances {
@@ -72,51 +78,85 @@ fn variances_at(fit: AdditiveFit, point: Point) -> Variances {
   [point.split[0] * factor, point.split[1] * factor, point.split[2] * factor]
 }
 
-// If the routine alone decides every score, or the judge alone does, the likelihood grows without
-// limit as the other two variances go to 0. There's nothing to search for: what remains is a simple
-// random sample, with one value for each routine or judge.
+// If the routine alone decides every score, or the event and the judge do, the likelihood grows
+// without limit as the other two variances go to 0. There's nothing to search for: what remains is
+// a simple random sample, with one value for each routine or judge.
 //
 // That takes some evidence against the other source. If no judge scores two routines, judges can
 // match any scores that have no noise, however much the routines differ, and so the search has to
-// decide. The same goes if no routine has two judges.
+// decide. The same goes if no routine has two judges, or if event means make up for what's shared.
 fn sole_source(meet: Meet, fit: AdditiveFit) -> Estimate? {
   rounding = fit.rounding * fit.unit
-  by_routine = common_points(meet, rounding, assignment => assignment.routine)
-  by_judge = common_points(meet, rounding, assignment => assignment.judge)
+  points = meet.scores.map(score => F64(score.points))
+  by_routine = common_points(meet, points, rounding, assignment => assignment.routine)
+  by_judge = common_points(meet, fit.baselines.remainders, rounding, assignment => assignment.judge)
   groups = fit.network.group_count()
   match (by_routine, by_judge) {
     (some(sample), none) if meet.judge_count > groups => from_sample(fit, :routine, sample)
-    (none, some(sample)) if meet.routine_count > groups => from_sample(fit, :judge, sample)
+    (none, some(sample)) if fit.routine_freedom > 0 => from_sample(fit, :judge, sample)
     (none, _) | (_, none) => none
     (some(_), some(_)) => {
-      // If every score is the same, the sample has one value, and all three variances are 0.
-      sample = common_points(meet, rounding, _ => 0) else fail AmbiguousScores {}
+      // If each event's scores are all the same, it has one value, and all three variances are 0.
+      sample = common_points(meet, points, rounding, assignment => assignment.event)
+        else fail AmbiguousScores {}
       from_sample(fit, :noise, sample)
     }
   }
 }
 
+// One value of a sample, and the event that it was first seen in.
+data Draw { event: Size, points: F64 }
+
 // Returns the points that all the scores with each key have in common, or none if some differ.
-fn common_points(meet: Meet, rounding: F64, key: fn(Assignment) -> Size) -> List<F64>? {
-  var common = Map<Size, F64>()
-  for score in meet.scores {
-    points = common.get_or_insert(key(score.assignment), score.points)
-    if not points.is_near(score.points, rounding) { return none }
+fn common_points(
+  meet: Meet,
+  points: [F64],
+  rounding: F64,
+  key: fn(Assignment) -> Size,
+) -> List<Draw>? {
+  var common = Map<Size, Draw>()
+  for at, score in meet.scores {
+    draw = Draw { event: score.assignment.event, points: points[at] }
+    first = common.get_or_insert(key(score.assignment), draw)
+    if not first.points.is_near(draw.points, rounding) { return none }
   }
 
   common.values()
 }
 
-fn from_sample(fit: AdditiveFit, source: Source, sample: [F64]) -> Estimate {
-  variance = if sample.size == 1 { 0.0 } else { search.sample_variance(sample) }
+// The sample falls into pools, each with its own mean. Routines are pooled by event. Judges are
+// pooled by circuit, and their values are the remainders, which leave out the events' levels.
+fn from_sample(fit: AdditiveFit, source: Source, sample: [Draw]) -> Estimate {
+  pool_of = List.filled_by(fit.event_count(), event => if source is :judge {
+    fit.baselines.circuits[event]
+  } else {
+    Size(event)
+  })
+
+  var pools = Map<Size, List<F64>>()
+  for draw in sample {
+    pools.get_or_insert(pool_of[draw.event], []).push(draw.points)
+  }
+
+  var centers = Map<Size, Mean>()
+  variance = if sample.size == pools.size { 0.0 } else { search.pooled_variance(pools.values()) }
+  for pool, values in pools {
+    size = F64(values.size)
+    centers[pool] = Mean { value: math.exact_sum(values) / size, error: (variance / size).sqrt() }
+  }
+
   var variances: Variances = [0.0; 3]
   variances[Int(source)] = variance
   Estimate {
     variances,
-    mean: math.exact_sum(sample) / F64(sample.size),
-    mean_error: (variance / F64(sample.size)).sqrt(),
+    means: List.filled_by(pool_of.size, event => {
+      var mean = centers.get(pool_of[event]) else panic("every event has a score")
+      if source is :judge { mean.value += fit.baselines.levels[event] }
+      mean
+    }),
     log_likelihood: none,
     rival: none,
     group_count: fit.network.group_count(),
+    has_split_event: has_split_event(fit),
   }
 }

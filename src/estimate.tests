@@ -1,5 +1,5 @@
 import random
-import ./meets { Row, meet_from, meet_of }
+import ./meets { Entry, Row, meet_from, meet_of, season_from }
 import ./textbook
 
 fn estimate_of(words: Str) -> Estimate { estimate(meet_of(words), 200) }
@@ -12,8 +12,8 @@ fn Estimate.is_close_to(self, expected: [F64; 3]) -> Bool {
 test "a full panel gives the analysis of variance's estimates" {
   found = estimate_of("A1=9 B1=8 A2=7 B2=4 A3=5 B3=3")
   expect found.is_close_to([5.0, 5.5 / 3.0, 0.5])
-  expect found.mean.is_near(6.0, 1e-9)
-  expect found.mean_error.is_near((5.0 / 3.0 + 5.5 / 6.0 + 0.5 / 6.0).sqrt(), 1e-6)
+  expect found.means[0].value.is_near(6.0, 1e-9)
+  expect found.means[0].error.is_near((5.0 / 3.0 + 5.5 / 6.0 + 0.5 / 6.0).sqrt(), 1e-6)
 }
 
 test "the scores' unit and origin don't matter" {
@@ -71,9 +71,12 @@ test "scores that differ only between separate groups are refused" {
 }
 
 fn expect_same_mean(found: Estimate, expected: textbook.Textbook, fraction: F64) {
-  error = expected.mean_variances[0].sqrt()
-  expect found.mean.is_near(expected.means[0], fraction * error)
-  expect found.mean_error.is_near(error, fraction * error)
+  expect found.means.size == expected.means.size
+  for event, mean in found.means {
+    error = expected.mean_variances[event].sqrt()
+    expect mean.value.is_near(expected.means[event], fraction * error)
+    expect mean.error.is_near(error, fraction * error)
+  }
 }
 
 // Checks the answer with the textbook's formula alone: no split near it or far from it does better.
@@ -119,6 +122,13 @@ test "no other variances have a higher likelihood" (first: [Row; 4], rest: List<
   expect_highest_likelihood(meet, found)
 }
 
+test "nor do they with events" (first: [Entry; 6], rest: List<Entry>) {
+  meet = season_from(first[..] + rest.first_items(10))
+  if separation.refusal(meet.assignments()) is not none { return }
+  found = estimate(meet, 200) catch AmbiguousScores(_) { return }
+  expect_highest_likelihood(meet, found)
+}
+
 test "nor do they in a meet with uneven panels" {
   var rng = random.new(each(1, 2, 3)), text = "judge,routine,score\n"
   severities = List.filled_by(7, _ => 0.2 * rng.normal())
@@ -147,13 +157,12 @@ test "a rival is a different split with the same likelihood" {
 
 test "if one source decides every score, each routine or judge counts once toward the mean" {
   found = estimate_of(each("A1=9 B1=9 C1=9 A2=8 B3=4", "A1=9 A2=9 A3=9 B1=8 C2=4"))
-  expect found.mean == 7.0
-  expect found.mean_error.is_near((7.0 / 3.0).sqrt(), 1e-12)
+  expect found.means[0].value == 7.0
+  expect found.means[0].error.is_near((7.0 / 3.0).sqrt(), 1e-12)
 }
 
 type Level = Int where 0 <= it <= 5
 
-// The textbook's formula needs some noise, so it's given a trace of it.
 test "an exact fit is the textbook's best as the noise vanishes" (
   first: [Row; 4],
   rest: List<Row>,
@@ -166,6 +175,28 @@ test "an exact fit is the textbook's best as the noise vanishes" (
     points: routine_weight * qualities[row.routine] + judge_weight * leniencies[row.judge],
   }))
 
+  expect_limit_of_textbook(meet)
+}
+
+test "so is one with events" (
+  first: [Entry; 6],
+  rest: List<Entry>,
+  qualities: [Level; 12],
+  leniencies: [Level; 4],
+) {
+  (routine_weight, judge_weight) = each((1, 1), (1, 0), (0, 1))
+  meet = season_from((first[..] + rest.first_items(10)).map(entry => Entry {
+    ..entry,
+    points: 4 * entry.event
+      + routine_weight * qualities[4 * entry.event + entry.routine]
+      + judge_weight * leniencies[entry.judge],
+  }))
+
+  expect_limit_of_textbook(meet)
+}
+
+// The textbook's formula needs some noise, so it's given a trace of it.
+fn expect_limit_of_textbook(meet: Meet) {
   if separation.refusal(meet.assignments()) is not none { return }
   found = estimate(meet, 200) catch AmbiguousScores(_) { return }
   [routine, judge, noise] = found.variances
@@ -246,4 +277,66 @@ test "scores fit exactly if they miss by their last bit, but not by their fourte
   expect estimate_of("A1=9 B1=9.000000000000002 A2=7 B2=7").is_close_to([2.0, 0.0, 0.0])
   expect estimate_of("A1=9 B1=9.000000000000002 A2=9 B2=9").is_close_to([0.0, 0.0, 0.0])
   expect estimate_of("A1=9 B1=8 A2=7 B2=6.0000000000002").variances[2] > 0.0
+}
+
+test "scores that differ only between events have three zeros, and aren't refused" {
+  found = estimate_of("A1=8.1 B1=8.1 A2=8.1 C3=8.1 | A1=9.3 B1=9.3 | D1=7")
+  expect found.is_close_to([0.0, 0.0, 0.0]) and found.log_likelihood is none
+  expect found.means == [8.1, 9.3, 7.0].map(value => Mean { value, error: 0.0 })
+}
+
+test "scores that differ only between events and separate groups are refused" {
+  expect estimate_of("A1=9 B1=9 A2=9 C3=7 D3=7 | A1=5.1 C2=3.1") fails AmbiguousScores {}
+}
+
+test "if events and judges decide every score, judges are compared only where events link them" {
+  // A, B and C are at 0, -1 and -5, and D and E at 0 and 2.
+  found = estimate_of("A1=9 B1=8 A2=9 | B1=6.1 C1=2.1 | D1=3 E2=5")
+  expect found.is_close_to([0.0, 16.0 / 3.0, 0.0]) and found.log_likelihood is none
+  for event, (value, variance) in [(7.0, 16.0 / 9.0), (5.1, 16.0 / 9.0), (4.0, 16.0 / 6.0)] {
+    expect found.means[event].value.is_near(value, 1e-12)
+    expect found.means[event].error.is_near(variance.sqrt(), 1e-12)
+  }
+}
+
+test "judges can get all the variance at a finite likelihood, if no score is left to say otherwise" {
+  meet = meet_of("A1=9.1 B1=5.3 C2=7.7 | A1=8.2 D2=6.9")
+  found = estimate(meet, 200)
+  expect found.variances[0] == 0.0 and found.variances[2] == 0.0
+  expect found.log_likelihood is not none
+  expect_highest_likelihood(meet, found)
+}
+
+test "an event is split only if its own scores are in several groups" {
+  expect not estimate_of("A1=9 B1=8 A2=7 B2=4 | C1=5 D1=3").has_split_event
+  expect not estimate_of("A1=9 B1=8 A2=7 C3=4 | B1=5 C1=3").has_split_event
+  expect estimate_of("A1=9 B1=8 A2=7 C3=4 | B1=5 D1=3").has_split_event
+}
+
+test "adding to one event's scores moves its mean, and nothing else" (
+  first: [Entry; 6],
+  rest: List<Entry>,
+) {
+  meet = season_from(first[..] + rest.first_items(10))
+  (moved_event, amount) = (each(0, meet.event_count() - 1), each(0.1, -1e6))
+  var moved = copy meet
+  for edit score in moved.scores {
+    if score.assignment.event == moved_event { score.points += amount }
+  }
+
+  if separation.refusal(meet.assignments()) is not none { return }
+  before = estimate(meet, 200) catch AmbiguousScores(_) {
+    expect estimate(moved, 200) fails AmbiguousScores {}
+    return
+  }
+
+  after = estimate(moved, 200)
+  expect after.is_close_to([before.variances[0], before.variances[1], before.variances[2]])
+  expect (after.rival is none) == (before.rival is none)
+  expect (after.log_likelihood else 1e9).is_near(before.log_likelihood else 1e9, 1e-9)
+  for event, mean in before.means {
+    expected = mean.value + if event == moved_event { amount } else { 0.0 }
+    expect after.means[event].value.is_near(expected, 1e-9 + 1e-6 * mean.error)
+    expect after.means[event].error.is_near(mean.error, 1e-6 * mean.error)
+  }
 }

@@ -3,7 +3,7 @@ import printf
 import unicode
 import unicode/wrapping
 import ./estimate { Estimate, Variance, Variances }
-import ./likelihood { Source }
+import ./likelihood { Mean, Source }
 import ./scores { Meet }
 import ./separation
 
@@ -32,7 +32,7 @@ pub fn text(meet: Meet, found: Estimate) -> Text {
   counts =
     "Scores: {meet.scores.size}   Routines: {meet.routine_count}   Judges: {meet.judge_count}"
   table = unicode.format_table(rows(found.variances), [:left, :right, :right, :right])
-  var page = "{counts}\n\n{table}\n{mean_line(found)}\n{fit_line(found)}\n"
+  var page = "{counts}\n\n{table}\n{mean_line(found.means[0])}\n{fit_line(found)}\n"
   for note in notes(meet, found) {
     lines = wrapping.at_spaces(note.wording(), page_width, word => F64(word.size))
     page.add("\n{lines.join("\n")}\n")
@@ -85,11 +85,11 @@ fn share(variance: F64, total: F64) -> Text {
 }
 
 // Gives the mean to the third digit of its standard error.
-fn mean_line(found: Estimate) -> Text {
-  if found.mean_error == 0.0 { return "Mean score: {found.mean}" }
-  places = 2.0 - found.mean_error.log10().floor()
-  (mean, error) = (to_places(found.mean, places), to_places(found.mean_error, places))
-  "Mean score: {mean} (standard error {error})"
+fn mean_line(mean: Mean) -> Text {
+  if mean.error == 0.0 { return "Mean score: {mean.value}" }
+  places = 2.0 - mean.error.log10().floor()
+  (value, error) = (to_places(mean.value, places), to_places(mean.error, places))
+  "Mean score: {value} (standard error {error})"
 }
 
 // It takes an exponent to go beyond the 100 places that `to_fixed` can write.

@@ -147,10 +147,10 @@ test "the mean reads back to the third digit of its standard error, at any scale
   (origin, exponent) = (each(0, -6, 1000, 1_000_000_000), each(-100, -99, -98, -20, 0, 7, 90))
   marks = [("A1", 9), ("B1", 8), ("A2", 7), ("B2", 4), ("A3", 5), ("B3", 3)]
   meet = meet_of(marks.map(((cell, mark)) => "{cell}={origin + mark}e{exponent}").join(" "))
-  found = estimate.estimate(meet, 200)
-  words = mean_line(found).trim_suffix(")").words().list()
-  for (word, value) in [(words[2], found.mean), (words[5], found.mean_error)] {
-    expect word.to_float() is some(shown) and shown.is_near(value, 0.005 * found.mean_error)
+  mean = estimate.estimate(meet, 200).means[0]
+  words = mean_line(mean).trim_suffix(")").words().list()
+  for (word, value) in [(words[2], mean.value), (words[5], mean.error)] {
+    expect word.to_float() is some(shown) and shown.is_near(value, 0.005 * mean.error)
   }
 }
 

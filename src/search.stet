@@ -151,9 +151,17 @@ fn least_squares_split(fit: AdditiveFit) -> Split {
   ]
 }
 
-pub fn sample_variance(values: [F64]) -> F64 {
-  require values.size >= 2
+fn sample_variance(values: [F64]) -> F64 { pooled_variance([copy values]) }
 
-  mean = math.exact_sum(values) / F64(values.size)
-  math.sum_of(values, value => (value - mean) * (value - mean)) / F64(values.size - 1)
+// The variance that some samples share, though each has its own mean.
+pub fn pooled_variance(samples: [List<F64>]) -> F64 {
+  require samples.any(values => values.size >= 2)
+
+  var squares = 0.0
+  for values in samples {
+    mean = math.exact_sum(values) / F64(values.size)
+    squares += math.sum_of(values, value => (value - mean) * (value - mean))
+  }
+
+  squares / F64(samples.sum(values => values.size - 1))
 }

@@ -9,6 +9,9 @@ pub data Textbook { deviance: F64, means: List<F64>, mean_variances: List<F64> }
 // and ones for each of the p events, and r is each score less its event's fitted mean.
 // Returns none if V is singular.
 pub fn evaluate(meet: Meet, routine: F64, judge: F64, noise: F64) -> Textbook? {
+  // With judges alone, V can be singular though the differences within events aren't. Adding a
+  // multiple of X X' mends that, and changes nothing but the means' variances, which gain as much.
+  added = if routine + noise == 0.0 { judge } else { 0.0 }
   n = meet.scores.size
   var lower = List.filled(n, List.filled(n, 0.0)), log_determinant = 0.0
   p = meet.event_count()
@@ -22,6 +25,7 @@ pub fn evaluate(meet: Meet, routine: F64, judge: F64, noise: F64) -> Textbook? {
       b = meet.scores[k].assignment
       var entry = (if a.routine == b.routine { routine } else { 0.0 })
         + (if a.judge == b.judge { judge } else { 0.0 })
+        + (if a.event == b.event { added } else { 0.0 })
         + (if i == k { noise } else { 0.0 })
       entry -= math.dot(lower[i][..k], lower[k][..k])
       if i == k and entry <= 1e-12 * (routine + judge + noise) { return none }
@@ -55,5 +59,9 @@ pub fn evaluate(meet: Meet, routine: F64, judge: F64, noise: F64) -> Textbook? {
   }
 
   deviance = F64(n - p) * math.tau.ln() + log_determinant + math.dot(points, points)
-  Textbook { deviance, means, mean_variances: List.filled_by(p, event => inverse[event][event]) }
+  Textbook {
+    deviance,
+    means,
+    mean_variances: List.filled_by(p, event => inverse[event][event] - added),
+  }
 }
