@@ -1,10 +1,11 @@
-// judgevar [--max-iterations N] FILE
+// judgevar [--event COLUMN] [--max-iterations N] FILE
 //
 // Splits the variation in a meet's scores among routines, judges and noise.
 import cli
 import csv
 import io
 import system
+import unicode
 import ./estimate { Estimate }
 import ./report
 import ./scores { Meet }
@@ -13,14 +14,22 @@ import ./separation
 
 type Iterations = Int where it >= 1
 
+type EventHeading = Text
+  where not unicode.name_key(it).is_empty(), "can't be blank",
+    unicode.name_key(it) is not "judge" | "routine" | "score",
+    "must be a column other than judge, routine and score"
+
 // Splits the variation in competition scores among routines, judges and noise, by restricted
 // maximum likelihood.
 data Options {
   file: cli.FileOrDash,  // a CSV file with the columns judge, routine and score, or - for stdin
+  event: EventHeading?,  // give each event that's named in this column its own mean
   max_iterations: Iterations = 200,  // give up after this many steps from any starting point
 }
 
-Options is cli.Cli { file as "FILE", max_iterations as "--max-iterations N" }
+Options is cli.Cli {
+  file as "FILE", event as "--event COLUMN", max_iterations as "--max-iterations N"
+}
 
 table Exit      | code: u8 {
   refused       | 1
@@ -33,7 +42,7 @@ type Failure { exit: Exit, message: Text }
 
 fn bad_input(message: Str) -> Failure { Failure { exit: :bad_input, message } }
 
-fn read_meet(file: cli.FileOrDash) -> Meet {
+fn read_meet(file: cli.FileOrDash, event_heading: Str?) -> Meet {
   // All that was read is parsed, and all that was parsed is returned.
   claim before scores.parse(text, _) {
     any io.Reader.read_all returned bytes { text.bytes == bytes }
@@ -44,7 +53,7 @@ fn read_meet(file: cli.FileOrDash) -> Meet {
   }
 
   bytes = io.reader_or_stdin(file.path()).read_all() catch e { fail bad_input("{e}") }
-  scores.parse(scores.decode(bytes)) catch e {
+  scores.parse(scores.decode(bytes), event_heading) catch e {
     match e {
       scores.BadLine(bad) => fail bad_input("line {bad.line}: {bad.problem.message}")
       scores.BadEventColumn(bad) => {
@@ -76,7 +85,8 @@ fn fit(meet: Meet, max_iterations: Iterations) -> Estimate {
     match e {
       separation.Refusal(reason) => fail refused(reason.explanation())
       estimate.AmbiguousScores(_) => fail refused(
-        "the scores differ only between groups that "
+        (if meet.event_count() > 1 { "apart from the event means, " } else { "" })
+          + "the scores differ only between groups that "
           + "share no judge and no routine, so either could be the cause. Have some judges score "
           + "routines in more than one group."
       )
@@ -95,12 +105,13 @@ fn run(options: Options) {
     any scores.parse returned parsed { identical(meet, parsed) }
   }
 
+  claim before scores.parse(_, heading) { heading == options.event }
   claim before report.text(meet, found) { estimate.estimate(meet) returned found }
   claim if succeeds {
     any report.text returned page { io.printed() == page.bytes }
   }
 
-  meet = read_meet(options.file)
+  meet = read_meet(options.file, options.event)
   output = report.text(meet, fit(meet, options.max_iterations))
   io.with_stdout(add => add(output)) catch e {
     fail Failure { exit: :output_lost, message: "the report is incomplete: {e}" }

@@ -14,6 +14,7 @@ type Note =
   | exact_fit
   | tie(Variances)
   | groups(count: Size)
+  | groups_in_events(count: Size)
   | repeat(line: Size)
   | doubtful(lines: List<Size>)
 
@@ -29,10 +30,17 @@ pub fn text(meet: Meet, found: Estimate) -> Text {
   claim before unicode.format_table(cells, _) { rows returned cells }
   claim notes(meet, found) returned _
 
-  counts =
+  var counts =
     "Scores: {meet.scores.size}   Routines: {meet.routine_count}   Judges: {meet.judge_count}"
+  if meet.event_names is some(names) { counts.add("   Events: {names.size}") }
   table = unicode.format_table(rows(found.variances), [:left, :right, :right, :right])
-  var page = "{counts}\n\n{table}\n{mean_line(found.means[0])}\n{fit_line(found)}\n"
+  var page = "{counts}\n\n{table}\n"
+  for event, mean in found.means {
+    of_event = if meet.event_names is some(names) { " for {on_one_line(names[event])}" } else { "" }
+    page.add("Mean score{of_event}: {mean_text(mean)}\n")
+  }
+
+  page.add("{fit_line(found)}\n")
   for note in notes(meet, found) {
     lines = wrapping.at_spaces(note.wording(), page_width, word => F64(word.size))
     page.add("\n{lines.join("\n")}\n")
@@ -84,12 +92,21 @@ fn share(variance: F64, total: F64) -> Text {
   if 0.0 < percent < 0.05 { "<0.1%" } else { "{percent.to_fixed(1)}%" }
 }
 
+fn on_one_line(name: Str) -> Text {
+  var shown = ""
+  for char in name.replace("\r\n", "\n").chars {
+    shown.push_char(if char.is_unsafe_to_print() { ' ' } else { char })
+  }
+
+  shown
+}
+
 // Gives the mean to the third digit of its standard error.
-fn mean_line(mean: Mean) -> Text {
-  if mean.error == 0.0 { return "Mean score: {mean.value}" }
+fn mean_text(mean: Mean) -> Text {
+  if mean.error == 0.0 { return "{mean.value}" }
   places = 2.0 - mean.error.log10().floor()
   (value, error) = (to_places(mean.value, places), to_places(mean.error, places))
-  "Mean score: {value} (standard error {error})"
+  "{value} (standard error {error})"
 }
 
 // It takes an exponent to go beyond the 100 places that `to_fixed` can write.
@@ -127,7 +144,11 @@ fn notes(meet: Meet, found: Estimate) -> List<Note> {
 
   if found.log_likelihood is none { all.push(:exact_fit) }
   if found.rival is some(rival) { all.push(:tie(rival)) }
-  if found.group_count > 1 { all.push(:groups(found.group_count)) }
+  if found.has_split_event {
+    count = found.group_count
+    all.push(if meet.event_names is none { :groups(count) } else { :groups_in_events(count) })
+  }
+
   if separation.first_repeat(meet.assignments()) is some(at) {
     all.push(:repeat(meet.scores[at].line))
   }
@@ -151,6 +172,8 @@ fn Note.wording(self) -> Text {
       + "noise. It takes more scores to choose between them."
     :groups(count) => "The judges form {count} groups with no routine in common. The fit assumes "
       + "that every group has the same mean and the same variances."
+    :groups_in_events(count) => "The judges form {count} groups with no routine in common. The fit "
+      + "assumes that groups in the same event have the same mean."
     :repeat(line) => "Line {line} is the first on which a judge scores the same routine "
       + "again. Every such row was counted as a separate score."
     :doubtful(lines) => "Warning: a quoted cell that runs over several lines is read as one cell, "

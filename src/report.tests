@@ -95,6 +95,24 @@ test "separate groups are counted, in an exact fit too" {
   expect report_of("A1=9 B1=9 A2=8 C3=5 D4=3").contains("The judges form 3 groups")
 }
 
+test "with events, groups are pointed out only if an event has several" {
+  expect not report_of("A1=9 B1=8 A2=7 B2=4 | C1=5 D1=3").contains("groups")
+  expect report_of("A1=9 B1=8 A2=7 C3=4 | D1=5 E1=3").ends_with(
+    "The judges form 3 groups with no routine in common. "
+      + "The fit assumes that groups in the same event have the same mean."
+  )
+}
+
+test "a routine's name in two events isn't a repeat" {
+  expect not report_of("A1=9 B1=8 A2=7 B2=4 | A1=5 B1=3").contains("again")
+  expect report_of("A1=9 B1=8 A2=7 B2=4 | A1=5 A1=3").contains("Line 7 is the first on which")
+}
+
+test "an event's name stays on its line, and can't control the terminal" {
+  expect on_one_line("a\r\nb\n\nc\rd\te\u{1b}[0mf\u{85}g\u{2028}h\u{202e}é")
+    == "a b  c d e [0mf g h é"
+}
+
 test "only a share that would round to 0 is shown as a limit" {
   expect [0.0, 0.049, 0.051, 100.0].map(variance => share(variance, 100.0))
     == ["0.0%", "<0.1%", "0.1%", "100.0%"]
@@ -148,8 +166,8 @@ test "the mean reads back to the third digit of its standard error, at any scale
   marks = [("A1", 9), ("B1", 8), ("A2", 7), ("B2", 4), ("A3", 5), ("B3", 3)]
   meet = meet_of(marks.map(((cell, mark)) => "{cell}={origin + mark}e{exponent}").join(" "))
   mean = estimate.estimate(meet, 200).means[0]
-  words = mean_line(mean).trim_suffix(")").words().list()
-  for (word, value) in [(words[2], mean.value), (words[5], mean.error)] {
+  words = mean_text(mean).trim_suffix(")").words().list()
+  for (word, value) in [(words[0], mean.value), (words[3], mean.error)] {
     expect word.to_float() is some(shown) and shown.is_near(value, 0.005 * mean.error)
   }
 }
