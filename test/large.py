@@ -2,18 +2,26 @@
 # Runs the built program, $PROGRAM, on meets that are far larger than real ones.
 import os
 import random
+import resource
 import subprocess
 from statistics import fmean, variance
 
 rng = random.Random(1)
 
 
+def report_on(header, rows, *options):
+    text = header + "\n" + "".join(",".join(map(str, row)) + "\n" for row in rows)
+    command = [os.environ["PROGRAM"], *options, "-"]
+    ended = subprocess.run(command, input=text, stdout=subprocess.PIPE, text=True, check=True)
+    return ended.stdout.splitlines()
+
+
+def variances_in(report):
+    return [float(line.split()[1]) for line in report[3:6]]
+
+
 def variances(rows):
-    text = "judge,routine,score\n" + "".join(f"{j},{r},{y}\n" for j, r, y in rows)
-    report = subprocess.run(
-        [os.environ["PROGRAM"], "-"], input=text, stdout=subprocess.PIPE, text=True, check=True
-    ).stdout
-    return [float(line.split()[1]) for line in report.splitlines()[3:6]]
+    return variances_in(report_on("judge,routine,score", rows))
 
 
 def expect_near(found, expected, fraction):
@@ -51,3 +59,17 @@ expect_near(variances(rows), simulated, 0.03)
 # Each judge overlaps only with the next few, so the elimination has to stay sparse.
 rows, simulated = simulate([range(r, r + 4) for r in range(10000)], 10003)
 expect_near(variances(rows), simulated, 0.05)
+
+# A season of 100,000 scores by 60 judges in 200 events takes under half a minute. That's measured
+# in processor time, since other tests run beside this one.
+rows, simulated = simulate([rng.sample(range(60), 5) for _ in range(20000)], 60)
+levels = [round(rng.gauss(0, 3), 1) for _ in range(200)]
+rows = [(j, r // 200, round(y + levels[r % 200], 3), r % 200) for j, r, y in rows]
+start = resource.getrusage(resource.RUSAGE_CHILDREN).ru_utime
+report = report_on("judge,routine,score,event", rows, "--event", "event")
+assert resource.getrusage(resource.RUSAGE_CHILDREN).ru_utime - start < 30
+assert report[0] == "Scores: 100000   Routines: 20000   Judges: 60   Events: 200"
+expect_near(variances_in(report), simulated, 0.03)
+for event, level in enumerate(levels):
+    words = report[8 + event].rstrip(")").split()
+    assert words[3] == f"{event}:" and abs(float(words[4]) - 13 - level) < 4 * float(words[7])
