@@ -135,10 +135,9 @@ pub fn refusal(assignments: [Assignment]) -> Refusal? {
   shares_routine = has_shared_routine(assignments)
   shares_judge = has_shared_judge(assignments)
   repeats = first_repeat(assignments) is not none
-  if (shares_routine or repeats)
-      and has_moving_judge(assignments.filter(each => with_judges.has(each.event))) {
-    return none
-  }
+  prove has_pair(assignments, true, false) or has_pair(assignments, false, false)
+  prove has_pair(assignments, false, true) or has_pair(assignments, false, false)
+  if (shares_routine or repeats) and has_bridging_judge(assignments) { return none }
 
   if not shares_routine and not shares_judge {
     if not has_moving_judge(assignments) { return :judges_tied_to_routines }
@@ -173,8 +172,23 @@ fn has_shared_judge(assignments: [Assignment]) -> Bool {
   not varied(assignments, each => (each.event, each.judge), each => each.routine).is_empty()
 }
 
+fn has_bridging_judge(assignments: [Assignment]) -> Bool {
+  claim result == has_bridge(assignments)
+
+  with_judges = varied(assignments, each => each.event, each => each.judge)
+  prove every a in assignments {
+    with_judges.has(a.event) == has_several_judges(assignments, a.event)
+  }
+
+  has_moving_judge(assignments.filter(each => with_judges.has(each.event)))
+}
+
 // Does some judge work in two different events?
 fn has_moving_judge(assignments: [Assignment]) -> Bool {
+  claim result == any a in assignments {
+    any b in assignments { a.judge == b.judge and a.event != b.event }
+  }
+
   not varied(assignments, each => each.judge, each => each.event).is_empty()
 }
 
@@ -184,8 +198,35 @@ fn varied<K: Key + Copy>(
   key: fn(Assignment) -> K,
   value: fn(Assignment) -> Size,
 ) -> Set<K> {
+  claim every a in assignments {
+    every b in assignments {
+      if key(a) == key(b) and value(a) != value(b) { result.has(key(a)) }
+    }
+  }
+
+  claim every each in result {
+    any a in assignments {
+      any b in assignments { key(a) == each and key(b) == each and value(a) != value(b) }
+    }
+  }
+
   var values = Map<K, Size>(), found = Set<K>()
-  for assignment in assignments {
+  for at, assignment in assignments {
+    invariant every i in 0..at {
+      values.get(key(assignments[i])) is some(seen)
+        and (seen == value(assignments[i]) or found.has(key(assignments[i])))
+    }
+
+    invariant every each, seen in values {
+      any a in assignments { key(a) == each and value(a) == seen }
+    }
+
+    invariant every each in found {
+      any a in assignments {
+        any b in assignments { key(a) == each and key(b) == each and value(a) != value(b) }
+      }
+    }
+
     first = values.get_or_insert(key(assignment), value(assignment))
     if first != value(assignment) { found.add(key(assignment)) }
   }
@@ -257,6 +298,35 @@ spec fn look_alike(assignments: [Assignment], one: Split, other: Split) -> Bool 
 // The harm that a refusal prevents is a split that's arbitrary, because another looks just like it.
 pub proof fn accepted_splits_are_distinct(assignments: [Assignment], one: Split, other: Split) {
   claim if refusal(assignments) is none and look_alike(assignments, one, other) { one == other }
+
+  pairs_look_alike(assignments, one, other)
+  bridge_shows_judges(assignments, one, other)
+}
+
+// Half the variance of the difference between two scores in one event.
+spec fn disagreement(split: Split, a: Assignment, b: Assignment) -> Int {
+  split.noise
+    + (if a.routine == b.routine { 0 } else { split.routine })
+    + (if a.judge == b.judge { 0 } else { split.judge })
+}
+
+proof fn pairs_look_alike(assignments: [Assignment], one: Split, other: Split) {
+  claim if look_alike(assignments, one, other) {
+    every k in 0..assignments.size {
+      every i in 0..k {
+        if assignments[i].event == assignments[k].event {
+          disagreement(one, assignments[i], assignments[k])
+            == disagreement(other, assignments[i], assignments[k])
+        }
+      }
+    }
+  }
+}
+
+proof fn bridge_shows_judges(assignments: [Assignment], one: Split, other: Split) {
+  claim if look_alike(assignments, one, other) and has_bridge(assignments) {
+    one.judge == other.judge
+  }
 }
 
 // And nobody is refused needlessly: two of these five different splits really do look alike.
