@@ -5,7 +5,6 @@
 // zero. Nothing joins a mean to zero, since it's unknown, and that makes the likelihood a
 // restricted one. Its log determinant is the sum of the logs of the resistances and of the pivots,
 // and its quadratic form is the power that the network uses.
-import arrays
 import math
 import ./additive { AdditiveFit }
 import ./network { Network }
@@ -79,8 +78,12 @@ pub fn means(fit: AdditiveFit, split: Split) -> List<Mean> {
 data Conductances<T> { routine: T, judge: T, score: T }
 
 fn conductances_of<T: Smooth>(split: [T; 3]) -> Conductances<T> {
-  [routine, judge, score] = arrays.map(split, variance => 1.0 / (variance + almost_zero))
-  Conductances { routine, judge, score }
+  [routine, judge, noise] = split
+  Conductances {
+    routine: 1.0 / (routine + almost_zero),
+    judge: 1.0 / (judge + almost_zero),
+    score: 1.0 / (noise + almost_zero),
+  }
 }
 
 // What removing the nodes adds up to. The scores' own resistances and leftover aren't in it yet.
