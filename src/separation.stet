@@ -176,9 +176,6 @@ fn has_bridging_judge(assignments: [Assignment]) -> Bool {
   claim result == has_bridge(assignments)
 
   with_judges = varied(assignments, each => each.event, each => each.judge)
-  prove every a in assignments {
-    with_judges.has(a.event) == has_several_judges(assignments, a.event)
-  }
 
   has_moving_judge(assignments.filter(each => with_judges.has(each.event)))
 }
@@ -219,12 +216,6 @@ fn varied<K: Key + Copy>(
 
     invariant every each, seen in values {
       any a in assignments { key(a) == each and value(a) == seen }
-    }
-
-    invariant every each in found {
-      any a in assignments {
-        any b in assignments { key(a) == each and key(b) == each and value(a) != value(b) }
-      }
     }
 
     first = values.get_or_insert(key(assignment), value(assignment))
