@@ -1,10 +1,12 @@
 # Notes
 
 ## Open questions about the spec
-None.
+- Is the `--summary` line right to go on after the ticket's sentence in unusual meets? It names each
+  boundary estimate (rule 3), and each line of the file that could hide scores (rule 6). It also
+  tells of an exact fit and of a tie, which aren't among the things that the ticket leaves out.
 
 ## Rules that must always hold
-They all hold with `--event` too.
+They all hold with `--event` and `--summary` too.
 
 1. The variances that I'm shown are the ones with the highest restricted likelihood.
 2. No variance is ever negative.
@@ -15,6 +17,10 @@ They all hold with `--event` too.
 6. Every score in my file is counted, or I'm told which line is wrong.
 7. Adding the same amount to every score of one event moves that event's mean by that amount, and
    changes nothing else beyond rounding.
+8. Whenever the `--summary` line gives percents, they add to 100, and each is within one point of its
+   share in the full report.
+9. A file that gets a report gets a `--summary` line, from the same fit, and any other file fails
+   just as it does without the option.
 
 ## Other rules
 - A blank score is an error, and isn't skipped. A row with nothing in any cell is skipped, even
@@ -52,3 +58,10 @@ They all hold with `--event` too.
 - An event's name is shown as it first appears, trimmed, with a space for each line break or other
   control character. CR LF is one line break, and a mark that changes the text's direction counts as
   a control character.
+- The `--summary` line is never wrapped, and its counts have no thousands separators. If there are no
+  shares, it says that there's no variation, and gives no percents.
+- Its percents start from the unrounded shares, rounded down. The points that are left go, one each,
+  to the shares that lost the largest fractions. Fractions within 0.0001 of a point count as equal,
+  and then routines come first, then judges, then noise. If only the outer two of three fractions
+  differ by more than that, each point goes to the first that's equal to the largest still waiting.
+- A share that only rounds to 0% isn't called a boundary estimate.
