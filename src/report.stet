@@ -4,6 +4,7 @@ import unicode
 import unicode/wrapping
 import ./estimate { Estimate, Variance, Variances }
 import ./likelihood { Mean, Source }
+import ./percents
 import ./scores { Meet }
 import ./separation
 
@@ -49,6 +50,38 @@ pub fn text(meet: Meet, found: Estimate) -> Text {
   page
 }
 
+// The result as a single line. Any note that the split can't be read without follows on that line.
+pub fn summary(meet: Meet, found: Estimate) -> Text {
+  var counts = "{meet.scores.size} scores"
+  if meet.event_names is some(names) {
+    counts.add(" within {names.size} {if names.size == 1 { "event" } else { "events" }}")
+  }
+
+  var line = if whole_percents(found.variances) is some([routine, judge, noise]) {
+    "Of the variation in {counts}, {routine}% comes from routines, {judge}% from judges and "
+      + "{noise}% from noise."
+  } else {
+    "There is no variation in {counts}, so there are no shares."
+  }
+
+  for note in notes(meet, found) {
+    if note.brief_wording() is some(words) { line.add(" {words}") }
+  }
+
+  "{line}\n"
+}
+
+// Returns none if there's no variance to share out.
+fn whole_percents(variances: Variances) -> [Int; 3]? {
+  total = variances[0] + variances[1] + variances[2]
+  if total == 0.0 { return none }
+  percents.rounded([
+    percent_of(variances[0], total),
+    percent_of(variances[1], total),
+    percent_of(variances[2], total),
+  ])
+}
+
 fn rows(variances: Variances) -> List<List<Text>> {
   // Each source's row has the words "boundary estimate" after it exactly if its variance is 0.
   claim every source in 0..3 {
@@ -88,9 +121,11 @@ fn number(value: F64) -> Text {
 
 fn share(variance: F64, total: F64) -> Text {
   if total == 0.0 { return "-" }
-  percent = 100.0 * (variance / total)
+  percent = percent_of(variance, total)
   if 0.0 < percent < 0.05 { "<0.1%" } else { "{percent.to_fixed(1)}%" }
 }
+
+fn percent_of(variance: F64, total: F64) -> F64 { 100.0 * (variance / total) }
 
 fn on_one_line(name: Str) -> Text {
   var shown = ""
@@ -179,5 +214,16 @@ fn Note.wording(self) -> Text {
     :doubtful(lines) => "Warning: a quoted cell that runs over several lines is read as one cell, "
       + "so if a quote is stray, the scores after it weren't counted. "
       + lines.map(line => "Line {line} has such a cell.").join(" ")
+  }
+}
+
+// For the summary. Returns none for a note that's left to the full report.
+fn Note.brief_wording(self) -> Text? {
+  match self {
+    :boundary(source) => "The {source.name} variance is a boundary estimate of zero."
+    :exact_fit => "The fit is exact, and is the limit as the noise goes to zero."
+    :tie(_) => "Warning: a different split fits these scores just as well."
+    :doubtful(_) => @wording()
+    :groups(_) | :groups_in_events(_) | :repeat(_) => none
   }
 }

@@ -1,5 +1,5 @@
 import csv
-import ./meets { meet_of }
+import ./meets { Entry, Row, meet_from, meet_of, season_from }
 
 // The report, with its notes unwrapped.
 fn report_of(words: Str) -> Text {
@@ -149,6 +149,7 @@ test "every mix of zeros is shown, marked and explained, at any scale" {
   meet = meet_of(List.filled_by(6, at => "{cells[at]}={points[at]}e{exponent}").join(" "))
   found = estimate.estimate(meet, 200)
   page = text(meet, found)
+  expect_summary_agrees(meet, found)
 
   for at, (name, noun) in [("Routines", "routine"), ("Judges", "judge"), ("Noise", "noise")] {
     variance = found.variances[at]
@@ -175,4 +176,83 @@ test "the mean reads back to the third digit of its standard error, at any scale
 // A 0 has to match exactly.
 fn reads_as(word: Str, value: F64) -> Bool {
   word.to_float() is some(shown) and shown.is_near(value, 5.1e-5 * value)
+}
+
+fn summary_of(words: Str) -> Text {
+  meet = meet_of(words)
+  summary(meet, estimate.estimate(meet, 200))
+}
+
+test "the summary names a boundary estimate, but not a share that only rounds to 0" {
+  expect summary_of("A1=9 B1=8 A2=6 B2=7 A3=3 B3=3")
+    == "Of the variation in 6 scores, 96% comes from routines, 0% from judges and 4% from noise. "
+      + "The judge variance is a boundary estimate of zero.\n"
+  expect summary_of("A1=9 B1=7 A2=3.001 B2=3")
+    == "Of the variation in 4 scores, 92% comes from routines, 0% from judges and 8% from noise.\n"
+}
+
+test "the summary of equal scores gives no percents" {
+  ending = ", so there are no shares. The routine variance is a boundary estimate of zero. "
+    + "The judge variance is a boundary estimate of zero. "
+    + "The noise variance is a boundary estimate of zero. "
+    + "The fit is exact, and is the limit as the noise goes to zero.\n"
+  expect summary_of("A1=9.1 B1=9.1 A2=9.1 B2=9.1") == "There is no variation in 4 scores{ending}"
+  expect summary_of("A1=8 B1=8 A2=8 B2=8 | A1=9 B1=9")
+    == "There is no variation in 6 scores within 2 events{ending}"
+}
+
+test "the summary warns of a tie, and of each row that could hide others" {
+  expect summary_of("B1=1 A1=1 A2=0 C0=2 B2=1")
+    == "Of the variation in 5 scores, 11% comes from routines, 48% from judges and 41% from noise. "
+      + "Warning: a different split fits these scores just as well.\n"
+
+  meet = scores.parse(
+    "judge,routine,score,note\nA,1,9,\"a,\nb\"\nB,1,8,\nA,2,7,\"fell,\ntwice\"\nB,2,4,\n"
+  )
+  found = estimate.estimate(meet, 200)
+  expect summary(meet, found).ends_with("Line 2 has such a cell. Line 5 has such a cell.\n")
+  expect_summary_agrees(meet, found)
+}
+
+test "the summary leaves out the notes on groups and repeated scores" {
+  words = "A1=9 B1=8 A2=7 B2=4 A1=8 C3=5 D3=3" + each("", " | A1=6 B1=4")
+  expect report_of(words).contains("groups") and report_of(words).contains("again")
+  expect summary_of(words).ends_with("% from noise.\n")
+}
+
+test "the summary of a meet agrees with its report" (rows: List<Row>) {
+  meet = meet_from(rows)
+  found = estimate.estimate(meet, 200) catch _ { return }
+  expect_summary_agrees(meet, found)
+}
+
+test "the summary of a season agrees with its report" (entries: List<Entry>) {
+  meet = season_from(entries)
+  found = estimate.estimate(meet, 200) catch _ { return }
+  expect_summary_agrees(meet, found)
+}
+
+// Reads the line and the page side by side, as an official would.
+fn expect_summary_agrees(meet: Meet, found: Estimate) {
+  (line, page) = (summary(meet, found), text(meet, found))
+  expect line.count("\n") == 1 and line.ends_with(".\n")
+  expect line.contains(" in {page.words().list()[1]} scores")
+
+  given = line.words().filter_map(word => (try word.strip_suffix("%")).to_int())
+  shares = page.lines()[3..6]
+    .filter_map(row => row.words().list()[3].trim_prefix("<").trim_suffix("%").to_float())
+  expect given.size == shares.size and (given.is_empty() or given.sum() == 100)
+  for at, percent in given { expect F64(percent).is_near(shares[at], 1.0) }
+
+  unwrapped = page.words().list().join(" ")
+  for phrase in [
+    "routine variance is a boundary estimate",
+    "judge variance is a boundary estimate",
+    "noise variance is a boundary estimate",
+    "The fit is exact",
+    "Warning: a different split",
+    "Warning: a quoted cell",
+  ] {
+    expect line.contains(phrase) == unwrapped.contains(phrase)
+  }
 }
