@@ -1,4 +1,4 @@
-// judgevar [--event COLUMN] [--max-iterations N] FILE
+// judgevar [--event COLUMN] [--summary] [--max-iterations N] FILE
 //
 // Splits the variation in a meet's scores among routines, judges and noise.
 import cli
@@ -24,6 +24,7 @@ type EventHeading = Text
 data Options {
   file: cli.FileOrDash,  // a CSV file with the columns judge, routine and score, or - for stdin
   event: EventHeading?,  // give each event that's named in this column its own mean
+  summary: Bool,  // print the split as a single line, in place of the report
   max_iterations: Iterations = 200,  // give up after this many steps from any starting point
 }
 
@@ -107,12 +108,19 @@ fn run(options: Options) {
 
   claim before scores.parse(_, heading) { heading == options.event }
   claim before report.text(meet, found) { estimate.estimate(meet) returned found }
-  claim if succeeds {
+  claim if succeeds and not options.summary {
     any report.text returned page { io.printed() == page.bytes }
   }
 
+  // With --summary, it's the line on those same two.
+  claim before report.summary(meet, found) { estimate.estimate(meet) returned found }
+  claim if succeeds and options.summary {
+    any report.summary returned line { io.printed() == line.bytes }
+  }
+
   meet = read_meet(options.file, options.event)
-  output = report.text(meet, fit(meet, options.max_iterations))
+  fitted = fit(meet, options.max_iterations)
+  output = if options.summary { report.summary(meet, fitted) } else { report.text(meet, fitted) }
   io.with_stdout(add => add(output)) catch e {
     fail Failure { exit: :output_lost, message: "the report is incomplete: {e}" }
   }

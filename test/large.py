@@ -73,3 +73,11 @@ expect_near(variances_in(report), simulated, 0.03)
 for event, level in enumerate(levels):
     words = report[8 + event].rstrip(")").split()
     assert words[3] == f"{event}:" and abs(float(words[4]) - 13 - level) < 4 * float(words[7])
+
+# The season's summary is one line, and its percents are within a point of the report's shares.
+[line] = report_on("judge,routine,score,event", rows, "--event", "event", "--summary")
+assert line.startswith("Of the variation in 100000 scores within 200 events, ")
+percents = [int(word[:-1]) for word in line.split() if word.endswith("%")]
+assert len(percents) == 3 and sum(percents) == 100
+for percent, row in zip(percents, report[3:6]):
+    assert abs(percent - float(row.split()[3][:-1])) <= 1

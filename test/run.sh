@@ -25,6 +25,9 @@ expect_text out 'Scores: 6   Routines: 3   Judges: 2'
 # Standard output is open only for reading, so the report can't be written.
 expect_exit 4 sh -c '"$PROGRAM" meet.csv 1< meet.csv'
 expect_text err 'the report is incomplete'
+mv err err_of_report
+expect_exit 4 sh -c '"$PROGRAM" --summary meet.csv 1< meet.csv'
+cmp err err_of_report
 
 expect_exit 2 "$PROGRAM" missing
 expect_text err 'no such file or folder'
@@ -32,3 +35,4 @@ expect_text err 'no such file or folder'
 expect_exit 0 "$PROGRAM" --help
 expect_text out usage
 expect_text out '--event COLUMN'
+expect_text out '--summary'
