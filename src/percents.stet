@@ -10,9 +10,19 @@ pub fn rounded(shares: [Share; 3]) -> [Int; 3] {
   // The shares come from a division, so they may miss 100 by a rounding error.
   require 99.999999 <= shares[0] + shares[1] + shares[2] <= 100.000001
 
+  claim result[0] + result[1] + result[2] == 100
+
+  // Each share is rounded down or up, and a share of 0 is never given a point.
+  claim every at in 0..3 { F64(result[at] - 1) < shares[at] < F64(result[at] + 1) }
+
   var percents = [whole_part(shares[0]), whole_part(shares[1]), whole_part(shares[2])]
   left = 100 - percents[0] - percents[1] - percents[2]
-  for _ in 0..left {
+  for given in 0..left {
+    invariant percents[0] + percents[1] + percents[2] == 100 - left + given
+    invariant F64(percents[0] - 1) < shares[0] < F64(percents[0] + 1)
+    invariant F64(percents[1] - 1) < shares[1] < F64(percents[1] + 1)
+    invariant F64(percents[2] - 1) < shares[2] < F64(percents[2] + 1)
+
     // A share that has had its point has lost less than nothing, so it can't get another.
     next = first_largest([
       shares[0] - F64(percents[0]),

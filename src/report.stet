@@ -52,6 +52,10 @@ pub fn text(meet: Meet, found: Estimate) -> Text {
 
 // The result as a single line. Any note that the split can't be read without follows on that line.
 pub fn summary(meet: Meet, found: Estimate) -> Text {
+  // The percents and the notes are this estimate's.
+  claim whole_percents(found.variances) returned _
+  claim notes(meet, found) returned _
+
   var counts = "{meet.scores.size} scores"
   if meet.event_names is some(names) {
     counts.add(" within {names.size} {if names.size == 1 { "event" } else { "events" }}")
@@ -73,6 +77,16 @@ pub fn summary(meet: Meet, found: Estimate) -> Text {
 
 // Returns none if there's no variance to share out.
 fn whole_percents(variances: Variances) -> [Int; 3]? {
+  claim (result is none) == (variances[0] == 0.0 and variances[1] == 0.0 and variances[2] == 0.0)
+  claim if result is some(whole) { whole[0] + whole[1] + whole[2] == 100 }
+  claim if result is some(whole) {
+    every source in 0..3 {
+      F64(whole[source] - 1)
+        < 100.0 * (variances[source] / (variances[0] + variances[1] + variances[2]))
+        < F64(whole[source] + 1)
+    }
+  }
+
   total = variances[0] + variances[1] + variances[2]
   if total == 0.0 { return none }
   percents.rounded([
