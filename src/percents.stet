@@ -12,7 +12,7 @@ pub fn rounded(shares: [Share; 3]) -> [Int; 3] {
 
   claim result[0] + result[1] + result[2] == 100
 
-  // Each share is rounded down or up, and a share of 0 is never given a point.
+  // Each share moves by less than a point, so a share of 0 stays 0.
   claim every at in 0..3 { F64(result[at] - 1) < shares[at] < F64(result[at] + 1) }
 
   var percents = [whole_part(shares[0]), whole_part(shares[1]), whole_part(shares[2])]
