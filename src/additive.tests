@@ -1,4 +1,5 @@
-import ./meets { Row, meet_from, meet_of }
+import random
+import ./meets { Row, long_chain, meet_from, meet_of }
 
 test "a full panel leaves the residual of a two-way analysis of variance" {
   fit = AdditiveFit(meet_of("A1=9 B1=8 A2=7 B2=4 A3=5 B3=3"))
@@ -39,4 +40,19 @@ test "decimals that add up on paper leave nothing, however far apart the events 
 test "a huge score in an event of its own doesn't make the others' noise look like rounding" {
   fit = AdditiveFit(meet_of("A1=1e100 | A1=9 B1=8 A2=7 B2=4 A3=5 B3=3"))
   expect (fit.residual_squares * fit.unit * fit.unit).is_near(1.0, 1e-12)
+}
+
+test "however long the meet, something is left only if its scores don't add up on paper" {
+  set_time_limit(120s)
+  var rng = random.new(1)
+  for _ in 0..300 {
+    var meet = long_chain(edit rng, rng.between(2, 200))
+    expect AdditiveFit(meet).residual_squares == 0.0
+
+    // A judge who scores a routine twice can't be matched both times if the scores differ.
+    var again = meet.scores[rng.below(meet.scores.size)]
+    again.points += 1e-10
+    meet.scores.push(again)
+    expect AdditiveFit(meet).residual_squares > 0.0
+  }
 }

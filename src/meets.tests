@@ -1,4 +1,5 @@
 // Meets for the tests of several modules.
+import random
 import ./scores { Meet }
 
 // Each word is a judge's letter, a routine's digit, `=` and the score, as in "A1=9.5 B1=8".
@@ -34,4 +35,35 @@ pub fn season_from(entries: [Entry]) -> Meet {
   scores.parse("judge,routine,score,event\n{rows.join("")}", "event") catch _ {
     panic("a test's meet is well formed")
   }
+}
+
+// A long, thin meet whose scores add up on paper. Each routine has a new judge and an earlier one,
+// who is usually the latest, so rounding can build up along it. It may have events, a routine with
+// judges of its own, and a last row that repeats a score or closes a ring.
+pub fn long_chain(edit rng: random.Rng, routine_count: Int) -> Meet {
+  per_event = [1, 1, 2, routine_count][rng.below(4)]
+  var rows = List<(Int, Int, Int)>(), leniencies: List<Int> = [0], quality = 0
+  for routine in 0..routine_count {
+    earlier = if rng.below(20) == 0 { rng.below(routine + 1) } else { routine }
+    (tenths, other_tenths) = (rng.between(0, 100), rng.between(0, 100))
+    rows += [(earlier, routine, tenths), (routine + 1, routine, other_tenths)]
+    quality = tenths - leniencies[earlier]
+    leniencies.push(other_tenths - quality)
+  }
+
+  if rng.below(3) > 0 {
+    judge = if rng.below(2) == 0 { routine_count } else { rng.below(routine_count) }
+    rows.push((judge, routine_count - 1, quality + leniencies[judge]))
+  }
+
+  var text = "judge,routine,score,event\n"
+  for (judge, routine, tenths) in rows {
+    text.add("{judge},{routine},{tenths}e-1,{routine / per_event}\n")
+  }
+
+  for judge in ["X", "Y"][..rng.between(0, 2)] {
+    text.add("{judge},Z,{rng.between(0, 100)}e-1,0\n")
+  }
+
+  scores.parse(text, "event") catch _ { panic("a test's meet is well formed") }
 }
