@@ -47,18 +47,16 @@ pub fn AdditiveFit.new(meet: Meet) -> AdditiveFit {
     - network.group_count()
     - meet.event_count()
     + Set.of(baselines.circuits).size
-  levels = anchored(
-    network.least_squares(ends, values),
-    network.groups(),
-    meet.routine_count,
-    routine_freedom,
-  )
+  fitted = network.least_squares(ends, values)
+  levels = anchored(fitted, network.groups(), meet.routine_count, routine_freedom)
 
   // A decimal such as 9.1 isn't exactly a float, so scores that add up on paper miss by this much.
   var largest = max(baselines.largest, max(low.abs(), high.abs())) / unit
-  for level in levels { largest = max(largest, level.abs()) }
+  for level in fitted { largest = max(largest, level.abs()) }
   rounding = 4.0 * F64.epsilon() * largest
-  leftover = residuals(values, ends, levels)
+
+  // Anchoring can move a level by all the rounding along a chain of events, which isn't noise.
+  leftover = residuals(values, ends, fitted)
   is_exact = leftover.all(residual => residual.abs() <= rounding)
 
   var routine_events = List.filled(meet.routine_count, Size(0))
