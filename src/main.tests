@@ -607,3 +607,49 @@ test "without the repeated score, that chain is all noise" with scenarios {
       == CommandResult { stdout: expected }
   })
 }
+
+fn ditto_mark_on(line: Int) -> CommandResult {
+  failure(2, "line {line}: a ditto mark stands for a name. Write the name out")
+}
+
+test "a ditto mark isn't taken for a routine, however it's written" with scenarios {
+  mark = each("’’", "‘’", "\u{ff02}", "»", "´´", "-//-")
+  input = "{header}A,Mia,8.1\nB,{mark},7.9\nC,{mark},8.0\nA,Noor,9.0\nB,{mark},8.5\nC,{mark},8.7\n"
+  with_tool(() => {
+    expect run_command("--summary -", input: input) == ditto_mark_on(3)
+  })
+}
+
+test "nor for an event, though a note may be one" with scenarios {
+  input = """
+    judge,routine,score,event,note
+    A,Mia,8.1,beam,fell
+    B,Mia,7.9,beam,’’
+    C,Mia,8.0,beam,?
+    A,Noor,9.0, -//- ,
+    B,Noor,8.5,beam,
+    C,Noor,8.7,beam,
+    """
+  with_tool(() => {
+    expect run_command("--event event -", input: input) == ditto_mark_on(5)
+  })
+}
+
+test "one letter or numeral of any script makes a name" with scenarios {
+  input = """
+    judge,routine,score,event
+    O’Neil,#7,8.1,’’
+    Do,#7,7.9,’’
+    李,#7,8.0,’’
+    O’Neil,“Mia”,9.0,’’
+    Do,“Mia”,8.5,’’
+    李,“Mia”,8.7,’’
+    O’Neil,Ⅲ,8.5,’’
+    Do,Ⅲ,8.1,’’
+    李,Ⅲ,8.5,’’
+    """
+  with_tool(() => {
+    expect run_command("--summary -", input: input)
+      == summary_line("9 scores", "75% comes from routines, 18% from judges and 7% from noise")
+  })
+}
