@@ -153,7 +153,7 @@ fn read_header(edit rows: csv.Reader, separator: csv.Separator, event_heading: S
   layout
 }
 
-// A proof's lists have no limit, but code's do. So this and `name_in` test a cell's size before
+// A proof's lists have no limit, but code's do. So these spec functions test a cell's size before
 // they pass it to code.
 spec fn has_points(cells: [List<u8>], layout: Layout, points: Points) -> Bool {
   layout.score < cells.size
@@ -170,6 +170,19 @@ spec fn name_in(cells: [List<u8>], column: Size) -> Text? {
 }
 
 spec fn event_in(cells: [List<u8>], layout: Layout) -> Text? { name_in(cells, try layout.event) }
+
+spec fn has_letter_or_numeral(cells: [List<u8>], column: Size) -> Bool {
+  column < cells.size
+    and cells[column].size <= 1 << 48
+    and cells[column].utf8() is some(cell)
+    and any char in cell.char_list() { is_letter_or_numeral(char) }
+}
+
+spec fn has_names(cells: [List<u8>], layout: Layout) -> Bool {
+  has_letter_or_numeral(cells, layout.judge)
+    and has_letter_or_numeral(cells, layout.routine)
+    and if layout.event is some(column) { has_letter_or_numeral(cells, column) }
+}
 
 spec fn has_problem(cells: [Text], layout: Layout, problem: Problem) -> Bool {
   match problem {
@@ -199,6 +212,12 @@ fn read_scores(edit rows: csv.Reader, layout: Layout) -> Meet {
   // Each score has the number that's in its row.
   claim if succeeds {
     every at, score in result.scores { has_points(filled[at], layout, score.points) }
+  }
+
+  // No score is counted unless its judge, its routine and any event each have a letter or a
+  // numeral.
+  claim if succeeds {
+    every at in 0..result.scores.size { has_names(filled[at], layout) }
   }
 
   // Two scores have the same judge exactly if their rows name the same one. So too for events,
@@ -233,6 +252,7 @@ fn read_scores(edit rows: csv.Reader, layout: Layout) -> Meet {
     invariant rows.separator_byte() == layout.separator and not rows.is_exact()
     invariant filled[scores.size..] == filled_rows(rows.remaining(), layout.separator)
     invariant every at, score in scores { has_points(filled[at], layout, score.points) }
+    invariant every at in 0..scores.size { has_names(filled[at], layout) }
     invariant is_numbering(judges) and is_numbering(routines) and is_numbering(events)
     invariant every at, score in scores {
       name_in(filled[at], layout.judge) is some(name)
@@ -375,6 +395,11 @@ fn lines_with_scores(cells: [Text], layout: Layout) -> Size {
 // A spreadsheet saves a ditto mark as valid CSV, and may have curled it.
 fn is_ditto_mark(cell: Str) -> Bool {
   unicode.trim(cell) is "\"" | "''" | "“" | "”" | "„" | "\u{2033}" | "\u{3003}"
+}
+
+fn is_letter_or_numeral(char: Char) -> Bool {
+  unicode.is_letter(char)
+    or unicode.category(char) is :decimal_number | :letter_number | :other_number
 }
 
 // A name is looked up within a scope, which for a routine is its event, and otherwise is 0.

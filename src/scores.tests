@@ -263,3 +263,36 @@ test "every row's event is read back" (rows: List<(Name, Name)>) {
     }
   }
 }
+
+// Reads a file whose third line has this cell in one column, and returns the problem with it.
+fn problem_with(cell: Str, column: Size) -> Problem? {
+  var cells: List<Text> = ["Bo", "Mia", "beam", "fell"]
+  cells[column] = "\"{cell.replace("\"", "\"\"")}\""
+  text = "score,judge,routine,event,note\n9,Ann,Mia,beam,\n8,{cells.join(",")}\n"
+  meet = parse(text, "event") catch BadLine(bad) {
+    expect bad.line == 3
+    return bad.problem
+  }
+
+  expect meet.scores.size == 2
+  none
+}
+
+const marks = "?-/.\"'`’‘“»´\u{ff02}\u{3003}…—№★👍\u{301}\u{200b}\u{feff}\u{e000}\u{1}"
+const letters_and_numerals = "aZ7ßЖ李あ한عकǅ٣Ⅲ½②𝟘"
+
+test "a cell is a name exactly if it has a letter or a numeral" (picks: List<u8>, column: u8) {
+  choices = marks.char_list() + [' ', '\u{a0}']
+  cell = picks.first_items(4).map(pick => "{choices[Int(pick) % choices.size]}").join("")
+  at = Int(column) % 4
+  expected: Problem? = if at == 3 {
+    none
+  } else if unicode.trim(cell).is_empty() {
+    [Problem.no_judge, :no_routine, :no_event][at]
+  } else {
+    :ditto_mark
+  }
+
+  expect problem_with(cell, at) == expected
+  for char in letters_and_numerals.chars { expect problem_with("{cell}{char}{cell}", at) is none }
+}
