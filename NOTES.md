@@ -21,12 +21,15 @@ They all hold with `--event` and `--summary` too.
    share in the full report.
 9. A file that gets a report gets a `--summary` line, from the same fit, and any other file fails
    just as it does without the option.
+10. A name with no letter or numeral is never counted, and I'm told its line.
 
 ## Other rules
 - A blank score is an error, and isn't skipped. A row with nothing in any cell is skipped, even
   above the header. Any other row has as many cells as the header.
 - A blank or a ditto mark in place of a judge, a routine or an event is an error, and isn't filled
   in from the row above.
+- Letters and numerals are those of Unicode's categories L and N. So `①` and the modifier letter `ʺ`
+  are names, and an emoji or the circled `Ⓐ` isn't.
 - Only the headings `judge`, `routine` and `score`, and the one that `--event` names, have to be
   unique.
 - Only case and the spaces around a name are ignored. So "Ann Li" with two spaces is another judge,

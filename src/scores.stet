@@ -392,9 +392,9 @@ fn lines_with_scores(cells: [Text], layout: Layout) -> Size {
   })
 }
 
-// A spreadsheet saves a ditto mark as valid CSV, and may have curled it.
+// There are too many ways to write one to list, so it's any cell that's neither a name nor blank.
 fn is_ditto_mark(cell: Str) -> Bool {
-  unicode.trim(cell) is "\"" | "''" | "“" | "”" | "„" | "\u{2033}" | "\u{3003}"
+  not cell.chars.any(is_letter_or_numeral) and not unicode.name_key(cell).is_empty()
 }
 
 fn is_letter_or_numeral(char: Char) -> Bool {
