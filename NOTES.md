@@ -1,9 +1,7 @@
 # Notes
 
 ## Open questions about the spec
-- Is the `--summary` line right to go on after the ticket's sentence in unusual meets? It names each
-  boundary estimate (rule 3), and each line of the file that could hide scores (rule 6). It also
-  tells of an exact fit and of a tie, which aren't among the things that the ticket leaves out.
+None.
 
 ## Rules that must always hold
 They all hold with `--event` and `--summary` too.
