@@ -653,3 +653,30 @@ test "one letter or numeral of any script makes a name" with scenarios {
       == summary_line("9 scores", "75% comes from routines, 18% from judges and 7% from noise")
   })
 }
+
+test "where a range of splits ties, the warning names its far end" with scenarios {
+  input = "{header}A,Mia,8.7\nB,Mia,8.2\nC,Mia,9.2\nA,Noor,7.7\n"
+  expected = """
+    Scores: 4   Routines: 2   Judges: 3
+
+    Source    Variance  Std. dev.   Share
+    Routines   0.33333    0.57735   57.1%
+    Judges           0          0    0.0%  boundary estimate
+    Noise         0.25        0.5   42.9%
+    Total      0.58333    0.76376  100.0%
+
+    Mean score: 8.283 (standard error 0.493)
+    The fit converged. Restricted log-likelihood: -3.4198
+
+    The judge variance is a boundary estimate: the best fit puts it at zero, the
+    lowest value allowed. That doesn't show that the true variance is zero.
+
+    Warning: a different split fits these scores just as well, with variances of 0.5
+    for routines, 0.25 for judges and 0 for noise. It takes more scores to choose
+    between them.
+
+    """
+  with_tool(() => {
+    expect run_command("-", input: input) == CommandResult { stdout: expected }
+  })
+}
