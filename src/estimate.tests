@@ -340,3 +340,58 @@ test "adding to one event's scores moves its mean, and nothing else" (
     expect after.means[event].error.is_near(mean.error, 1e-6 * mean.error)
   }
 }
+
+// The largest gap between the shares of two splits.
+fn gap_between(one: [F64], other: [F64]) -> F64 {
+  gaps = [0, 1, 2].map(at => (one[at] / math.sum(one) - other[at] / math.sum(other)).abs())
+  gaps.max_by(gap => gap) else panic("there are three gaps")
+}
+
+// In each event, a panel scores one routine, and a judge who gave it the panel's mean scores a
+// second. That fixes the sum of the judge variance and the noise, and the variance of the last
+// score given the others. Two equations leave a range of splits, which ends where a variance
+// reaches 0.
+test "a rival is the furthest end of a range of ties" {
+  set_time_limit(120s)
+  var rng = random.new(1)
+  for _ in 0..150 {
+    (panel, event_count) = ([3, 3, 5, 11][rng.below(4)], [1, 1, 2, 12][rng.below(4)])
+    is_mirrored = rng.below(2) == 0  // Judges and routines change places.
+    marks = List.filled_by(panel, judge => F64(judge - panel / 2))
+    sum = math.dot(marks, marks) / F64(panel - 1)
+    last = sum.sqrt() * 10.0.pow([1.0, 4.0][rng.below(2)] * rng.float() - 0.5)
+
+    var rows = List<Text>()
+    for event in 0..event_count {
+      var seats = List.filled_by(panel, judge => (judge, 0, marks[judge]))
+      seats.push((panel / 2, 1, last))
+      for (one, other, points) in seats {
+        (judge, routine) = if is_mirrored { (other, one) } else { (one, other) }
+        rows.push("{event}.{judge},{routine},{points},{event}\n")
+      }
+    }
+
+    rng.shuffle(edit rows)
+    found = estimate(scores.parse("judge,routine,score,event\n{rows.join("")}", "event"), 200)
+
+    // Along the range, twice the routine variance is last² - 2 noise + bend × noise².
+    bend = F64(panel - 1) / F64(panel) / sum
+    without_judges = (last * last - 2.0 * sum + bend * sum * sum) / 2.0
+    var ends = [[last * last / 2.0, sum, 0.0], [without_judges, 0.0, sum]]
+    if without_judges < 0.0 {
+      noise = (1.0 - (1.0 - bend * last * last).sqrt()) / bend
+      ends[1] = [0.0, sum - noise, noise]
+    }
+
+    for edit end in ends {
+      if is_mirrored { end.swap(0, 1) }
+    }
+
+    rival = found.rival else panic("a range of splits ties")
+    other = Estimate { ..found, variances: rival }
+    expect ends.any(end => other.is_close_to(end))
+    shown = found.variances.map(variance => F64(variance))
+    gap = gap_between(shown, rival.map(variance => F64(variance)))
+    expect ends.all(end => gap_between(shown, end) <= gap * (1.0 + 1e-4))
+  }
+}
