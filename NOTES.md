@@ -46,6 +46,9 @@ They all hold with `--event` and `--summary` too.
 - If two different splits fit equally well, the report gives one, and warns of the other. Splits
   differ if any variance's share does, by 1% of itself. A second peak that's only slightly lower gets
   no warning, even if it blames the other source.
+- Where a whole range of splits ties, the warning names the end that's furthest from the split shown,
+  by the largest gap in any share. If both ends are as far, either will do. Of several separate peaks
+  that tie, it names the furthest that has a variance at zero, or else the furthest.
 - Groups that share no judge and no routine are fitted with one common mean, and the report says so.
   With events, that goes for groups in the same event, and is said only if an event has several.
 - Scores that differ only between such groups are refused, since either routines or judges could

@@ -1,6 +1,7 @@
 // Looks for the best split of all. In a small or lopsided meet the likelihood can have several
 // peaks, so this scans a grid of splits, and descends from the bottom of each hollow in it. Then
-// it does the same along lines through the best peak, to find any that the grid couldn't show.
+// it does the same along lines through the best peak, to find any that the grid couldn't show, and
+// after a tie, along the boundary.
 import math
 import ./additive { AdditiveFit }
 import ./descent { Point }
@@ -35,9 +36,14 @@ pub fn best_split(fit: AdditiveFit, max_iterations: Int) -> Found {
   claim if succeeds { descent.is_converged(fit, result.best) }
   claim if succeeds and result.rival is some(rival) { descent.is_converged(fit, rival) }
 
-  ends = descend_from_each(fit, starts(fit), max_iterations)
+  var ends = descend_from_each(fit, starts(fit), max_iterations)
   peak = best_of(fit, ends).best.split
-  best_of(fit, ends + descend_from_each(fit, starts_beside(fit, peak), max_iterations))
+  ends += descend_from_each(fit, starts_beside(fit, peak), max_iterations)
+  found = best_of(fit, ends)
+  if found.rival is none { return found }
+
+  ends += descend_from_each(fit, starts_on_boundary(fit), max_iterations)
+  best_of(fit, ends, preferred: found.best)
 }
 
 // Fails unless every descent converges, since one that didn't might have led to a better fit.
@@ -61,8 +67,9 @@ fn descend_from_each(fit: AdditiveFit, splits: [Split], max_iterations: Int) -> 
   ends
 }
 
-// Of the ends that tie for the lowest deviance, the best is the one with the most zeros.
-fn best_of(fit: AdditiveFit, ends: [Point]) -> Found {
+// Of the ends that tie for the lowest deviance, the best is the preferred one, or else the one with
+// the most zeros. The rival is the furthest from it of those with a zero, or else of the rest.
+fn best_of(fit: AdditiveFit, ends: [Point], preferred: Point? = none) -> Found {
   claim any end in ends { identical(end, result.best) }
   claim if result.rival is some(rival) {
     any end in ends { identical(end, rival) }
@@ -70,17 +77,30 @@ fn best_of(fit: AdditiveFit, ends: [Point]) -> Found {
 
   lowest = ends.min_by(end => end.deviance) else panic("a grid has a lowest point")
   tied = ends.filter(end => end.deviance <= lowest.deviance + descent.tolerance(fit))
-  best = tied.max_by(end => end.split.count(variance => variance == 0.0))
+  best = tied.max_by(end => (preferred == end, end.split.count(variance => variance == 0.0)))
     else panic("the lowest end ties with itself")
-  Found { best, rival: tied.first_where(end => not is_same_peak(end.split, best.split)) }
+  rivals = tied.filter(end => not is_same_peak(end.split, best.split))
+  Found {
+    best,
+    rival: rivals.max_by(end => (end.split.has(0.0), largest_gap(end.split, best.split))),
+  }
 }
 
 fn is_same_peak(one: Split, other: Split) -> Bool {
-  (one_total, other_total) = (math.sum(one), math.sum(other))
   [0, 1, 2].all(source => {
-    (share, other_share) = (one[source] / one_total, other[source] / other_total)
+    (share, other_share) = (shares(one)[source], shares(other)[source])
     share.is_near(other_share, same_peak * max(share, other_share))
   })
+}
+
+fn largest_gap(one: Split, other: Split) -> F64 {
+  (a, b) = (shares(one), shares(other))
+  max((a[0] - b[0]).abs(), max((a[1] - b[1]).abs(), (a[2] - b[2]).abs()))
+}
+
+fn shares(split: Split) -> Split {
+  total = math.sum(split)
+  [split[0] / total, split[1] / total, split[2] / total]
 }
 
 fn starts(fit: AdditiveFit) -> List<Split> {
@@ -123,6 +143,15 @@ fn starts_beside(fit: AdditiveFit, peak: Split) -> List<Split> {
   }
 
   found
+}
+
+// A range of splits that tie runs on until a variance reaches 0. The grid can miss that spot, since
+// a split inside may beat those next to it. So this scans the splits with no routine variance by
+// themselves, and those with no judge variance. `starts` has done so for those with no noise.
+fn starts_on_boundary(fit: AdditiveFit) -> List<Split> {
+  if likelihood.is_noiseless(fit) { return [] }
+  promising(fit, [grid_ratios.map(judge => [0.0, judge, 1.0])])
+    + promising(fit, [grid_ratios.map(routine => [routine, 0.0, 1.0])])
 }
 
 // Returns the splits that no neighbor in the grid beats, and those that are nearly its best.

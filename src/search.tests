@@ -125,6 +125,27 @@ test "the lowest end is chosen, a tie goes to a boundary, and only a tie is a ri
   expect best_of(fit, [tied, worse, inside]) == Found { best: tied, rival: inside }
 }
 
+test "of several rivals, the furthest on the boundary is named" {
+  fit = AdditiveFit(meet_of("A1=9 B1=8 A2=7 B2=4"))
+  [shown, near, far, inside] = [
+    [1.0, 0.0, 1.0],
+    [5.0, 1.0, 0.0],
+    [0.0, 3.0, 1.0],
+    [1.0, 50.0, 1.0],
+  ].map(split => Point { split, deviance: 5.0 }) else panic("there are four splits")
+  expect best_of(fit, [shown, inside, near, far]) == Found { best: shown, rival: far }
+  expect best_of(fit, [shown, inside, near]).rival == near
+}
+
+test "a preferred end stays the best, unless another is lower" {
+  fit = AdditiveFit(meet_of("A1=9 B1=8 A2=7 B2=4"))
+  inside = Point { split: [1.0, 1.0, 1.0], deviance: 5.0 }
+  tied = Point { split: [1.0, 0.0, 1.0], deviance: 5.0 }
+  lower = Point { ..tied, deviance: 4.0 }
+  expect best_of(fit, [tied, inside], preferred: inside) == Found { best: inside, rival: tied }
+  expect best_of(fit, [lower, inside], preferred: inside) == Found { best: lower, rival: none }
+}
+
 const sizes = [0.0, 1e-9, 0.003, 1.0, 70.0]
 
 test "two ends that tie are rivals unless one is just the other rescaled" {
