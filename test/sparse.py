@@ -4,6 +4,7 @@ import os
 import random
 import resource
 import subprocess
+from pathlib import Path
 
 rng = random.Random(1)
 by_event = ["--event", "event"]
@@ -51,3 +52,25 @@ visits = [(f"V{v}", 100 * m, m) for v in range(3) for m in range(50 * v, 50 * v 
 rows = simulate(season + visits)
 expect_split(rows, by_event, 91, 6, 3)
 expect_split(rows, [], 91, 6, 3)
+
+
+# Routine r is scored by judges r to r + 3.
+def rota(routine_count, per_event):
+    return [(j, r, r // per_event) for r in range(routine_count) for j in range(r, r + 4)]
+
+
+expect_split(simulate(rota(4000, 20)), by_event, 91, 6, 3)
+expect_split(simulate(rota(10000, 10000)), [], 91, 6, 3)
+
+marks = Path(__file__).with_name("rota_marks.txt").read_text().split()
+rows = [(j, r, mark, event) for (j, r, event), mark in zip(rota(600, 3), marks, strict=True)]
+assert summary(rows, by_event) == (
+    "Of the variation in 2400 scores within 200 events, "
+    "92% comes from routines, 5% from judges and 3% from noise.\n"
+)
+
+# Each of 150 events has one routine and two judges, one of whom goes on to the next. The first has
+# a second routine. With scores that are all over the scale, the search tries many starts.
+chain = [(j, 1, e) for e in range(150) for j in (e, e + 1)] + [("X", 2, 0), ("Y", 2, 0)]
+for _ in range(10):
+    summary([(j, r, rng.randint(0, 100) / 10, event) for j, r, event in chain], by_event)
