@@ -1,5 +1,6 @@
 import random
 import ./meets { Row, long_chain, meet_from, meet_of }
+import ./scores
 
 test "a full panel leaves the residual of a two-way analysis of variance" {
   fit = AdditiveFit(meet_of("A1=9 B1=8 A2=7 B2=4 A3=5 B3=3"))
@@ -54,5 +55,32 @@ test "however long the meet, something is left only if its scores don't add up o
     again.points += 1e-10
     meet.scores.push(again)
     expect AdditiveFit(meet).residual_squares > 0.0
+  }
+}
+
+// The time to fit goes by the square of each node's links. In these meets, any point in the running
+// order is spanned by just one panel, one event and the visitors, so no node needs many more.
+test "if judges don't mix freely, no node gets many links, in any order of rows" {
+  set_time_limit(120s)
+  var rng = random.new(1)
+  for _ in 0..60 {
+    (panel, per_event, visitors) = (rng.between(2, 5), rng.between(1, 20), rng.between(0, 3))
+
+    // After each stint of routines, some of the panel are replaced, or all of them.
+    (stint, replaced) = ([1, 3, per_event][rng.below(3)], rng.between(1, panel))
+    var rows = List<Text>()
+    for routine in 0..600 {
+      first = routine / stint * replaced
+      var judges = List.filled_by(panel, seat => "J{first + seat}")
+      if visitors > 0 and rng.below(10) == 0 { judges.push("V{rng.below(visitors)}") }
+      for judge in judges { rows.push("{judge},{routine},8,{routine / per_event}\n") }
+    }
+
+    if rng.below(2) == 0 { rng.shuffle(edit rows) }
+    fit = AdditiveFit(scores.parse("judge,routine,score,event\n{rows.join("")}", "event"))
+    with_events = fit.with_events else panic("there are several events")
+    for node in fit.network.nodes + with_events.nodes {
+      expect node.end_link - node.first_link <= 3 * (panel + 1) + visitors
+    }
   }
 }
