@@ -20,6 +20,8 @@ They all hold with `--event` and `--summary` too.
 9. A file that gets a report gets a `--summary` line, from the same fit, and any other file fails
    just as it does without the option.
 10. A name with no letter or numeral is never counted, and I'm told its line.
+11. Reordering my rows changes no variance beyond rounding, unless splits tie, and never turns
+    seconds into minutes.
 
 ## Other rules
 - A blank score is an error, and isn't skipped. A row with nothing in any cell is skipped, even

@@ -395,3 +395,24 @@ test "a rival is the furthest end of a range of ties" {
     expect ends.all(end => gap_between(shown, end) <= gap * (1.0 + 1e-4))
   }
 }
+
+test "reordering the rows changes no variance, unless splits tie" (
+  first: [Entry; 6],
+  rest: List<Entry>,
+  seed: u8,
+) {
+  var entries = first[..] + rest.first_items(10), rng = random.new(seed)
+  meet = season_from(entries)
+  rng.shuffle(edit entries)
+  if separation.refusal(meet.assignments()) is not none { return }
+  before = estimate(meet, 200) catch AmbiguousScores(_) {
+    expect estimate(season_from(entries), 200) fails AmbiguousScores {}
+    return
+  }
+
+  after = estimate(season_from(entries), 200)
+  expect (after.rival is none) == (before.rival is none)
+  expect (after.log_likelihood else 1e9).is_near(before.log_likelihood else 1e9, 1e-9)
+  if before.rival is not none { return }
+  expect after.is_close_to([before.variances[0], before.variances[1], before.variances[2]])
+}

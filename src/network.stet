@@ -24,39 +24,22 @@ pub data Elimination<T> { totals: List<T>, shares: List<T> }
 // The last `hub_count` nodes are hubs. No resistor joins two of them, and each is removed only
 // after the nodes that its resistors lead to.
 pub fn Network.new(node_count: Size, resistors: [(Size, Size)], hub_count: Size = 0) -> Network {
-  var neighbors = List.filled(node_count, List<Size>())
+  // Each node's links, as the number of resistors to each neighbor.
+  var neighbors = List.filled(node_count, Map<Size, Size>())
   for (a, b) in resistors {
-    neighbors[a].push(b)
-    neighbors[b].push(a)
+    neighbors[a].get_or_insert(b, 0) += 1
+    neighbors[b].get_or_insert(a, 0) += 1
   }
 
-  // Removing the least connected nodes first makes few new links.
-  var ranks = neighbors.map(each => each.size)
-  for hub in node_count - hub_count..node_count {
-    for node in neighbors[hub] { ranks[hub] = max(ranks[hub], ranks[node]) }
-  }
-
-  order = List.filled_by(node_count, node => Size(node)).sorted_by(node => ranks[node])
+  order = remove_all(edit neighbors, node_count - hub_count)
   var turn = List.filled(node_count, 0)
   for at, node in order { turn[node] = at }
 
   var nodes = List.filled(node_count, Node { first_link: 0, end_link: 0, incoming: [] })
   var links = List<Link>()
   for from in order {
-    var resistors_to = Map<Size, Size>()
-    for to in neighbors[from] {
-      if turn[to] > turn[from] { resistors_to.get_or_insert(to, 0) += 1 }
-    }
-
-    // The first of a removed node's neighbors inherits the rest, and passes them on in its turn.
-    for link in nodes[from].incoming {
-      removed = nodes[links[link].from]
-      if link != removed.first_link { continue }
-      for other in link + 1..removed.end_link { _ = resistors_to.get_or_insert(links[other].to, 0) }
-    }
-
     nodes[from].first_link = links.size
-    for entry in resistors_to.entry_list().sorted_by(each => turn[each.key]) {
+    for entry in neighbors[from].entry_list().sorted_by(each => turn[each.key]) {
       nodes[entry.key].incoming.push(links.size)
       links.push(Link { from, to: entry.key, resistors: entry.value })
     }
@@ -65,6 +48,41 @@ pub fn Network.new(node_count: Size, resistors: [(Size, Size)], hub_count: Size 
   }
 
   Network { order, nodes, links }
+}
+
+// Returns the order of removal, and leaves each node with the links that it had in its turn.
+//
+// A removal takes time by the square of the node's links, so the next is always one with the
+// fewest. That has to count the links that earlier removals made and took away, or a few nodes can
+// end up joining all the rest to each other.
+fn remove_all(edit neighbors: [Map<Size, Size>], first_hub: Int) -> List<Size> {
+  var waiting_for = List.filled(neighbors.size, 0), queue = Heap<(Size, Size)>()
+  for node, links in neighbors {
+    if node >= first_hub { waiting_for[node] = links.size }
+    if waiting_for[node] == 0 { queue.push((links.size, node), (a, b) => a < b) }
+  }
+
+  var order = List<Size>(), is_removed = List.filled(neighbors.size, false)
+  while queue.pop((a, b) => a < b) is some((link_count, node)) {
+    // A node is queued again whenever its links change, which leaves its earlier entries stale.
+    if is_removed[node] or link_count != neighbors[node].size { continue }
+    is_removed[node] = true
+    order.push(node)
+
+    around = neighbors[node].keys()
+    for one in around {
+      edit links = neighbors[one]
+      resistors = links.swap_remove(node) else panic("a link has two ends")
+      for other in around {
+        if other != one { _ = links.get_or_insert(other, 0) }
+      }
+
+      if one >= first_hub and resistors > 0 { waiting_for[one] -= 1 }
+      if waiting_for[one] == 0 { queue.push((links.size, one), (a, b) => a < b) }
+    }
+  }
+
+  order
 }
 
 // Counts the connected groups. Only the last node of each has no links left.

@@ -14,13 +14,13 @@ test "a leak that's far smaller than the conductances isn't lost" {
 test "groups are found" {
   network = Network(6, [(0, 1), (2, 3), (3, 4), (3, 4)])
   expect network.group_count() == 3
-  expect network.groups() == [1, 1, 3, 3, 3, 5]
+  expect network.groups() == [1, 1, 4, 4, 4, 5]
 }
 
 test "a hub is removed after its neighbors, though it has fewer" {
   resistors: List<(Size, Size)> = [(0, 1), (0, 2), (0, 3), (1, 2), (1, 2), (1, 2)]
   expect Network(4, resistors).order == [3, 0, 1, 2]
-  expect Network(4, resistors, hub_count: 1).order == [0, 3, 1, 2]
+  expect Network(4, resistors, hub_count: 1).order == [1, 2, 0, 3]
 }
 
 type Place = Int where 0 <= it < 8
@@ -41,4 +41,16 @@ test "the potentials drive exactly the given currents" (wires: List<(Place, Plac
   }
 
   expect currents.all(left => left.abs() < 1e-9)
+}
+
+test "every node is removed once, and a hub after all that it has resistors to" (
+  wires: List<(Place, Place)>,
+) {
+  resistors: List<(Size, Size)> =
+    wires.filter(((a, b)) => a != b and a < 5).map(((a, b)) => (Size(a), Size(b)))
+  order = Network(8, resistors, hub_count: 3).order
+  expect order.sorted() == [0, 1, 2, 3, 4, 5, 6, 7]
+  for (a, b) in resistors {
+    if b >= 5 { expect order.split_where(node => node == a)[1].has(b) }
+  }
 }
