@@ -1,4 +1,6 @@
 # Reviews
+Each review is as it was written. All five bugs in these two have since been mended, and the owner
+wants no change for their other questions.
 
 ## 2027-01-07, at 2be375f
 Three new bugs, one in the fit and two in speed. The two in the review below are still open.
