@@ -1,11 +1,6 @@
 # Notes
 
-## Open questions about the spec
-None.
-
 ## Rules that must always hold
-They all hold with `--event` and `--summary` too.
-
 1. The variances that I'm shown are the ones with the highest restricted likelihood.
 2. No variance is ever negative.
 3. A variance at zero is plainly called a boundary estimate, and no other is.
@@ -24,50 +19,40 @@ They all hold with `--event` and `--summary` too.
     seconds into minutes.
 
 ## Other rules
-- A blank score is an error, and isn't skipped. A row with nothing in any cell is skipped, even
-  above the header. Any other row has as many cells as the header.
-- A blank or a ditto mark in place of a judge, a routine or an event is an error, and isn't filled
-  in from the row above.
-- Letters and numerals are those of Unicode's categories L and N. So `①` and the modifier letter `ʺ`
-  are names, and an emoji or the circled `Ⓐ` isn't.
-- Only the headings `judge`, `routine` and `score`, and the one that `--event` names, have to be
+- **Rows.** A row with nothing in any cell is skipped, even above the header. Any other row has as
+  many cells as the header.
+- **Headings.** Only `judge`, `routine` and `score`, and the one that `--event` names, have to be
   unique.
-- Only case and the spaces around a name are ignored. So "Ann Li" with two spaces is another judge,
-  and so is the Turkish "IŞIK" beside "Işık".
-- A quoted cell may run over several lines. Its row is refused if both quotes stand alone as ditto
-  marks do, or if more than one of its lines reads as a whole row with a score. Otherwise it's one
-  score, and if the cell holds a separator too, the report warns of its line.
-- A judge may score the same routine twice. Each row counts as a score with its own noise, and the
-  report names the first such line.
-- A score is 0, or has a size from 1e-100 to 1e100, so that every variance fits in a float.
-- If the scores have no noise at all, the report gives the limit of the fit, with the noise as a
-  boundary estimate, and says so.
-- Scores count as fitting exactly if they miss by no more than about 1e-15 of the largest score. An
-  event whose scores are all the same doesn't count toward the largest.
-- If every score is the same, all three variances are boundary estimates, and have no shares.
-- If two different splits fit equally well, the report gives one, and warns of the other. Splits
-  differ if any variance's share does, by 1% of itself. A second peak that's only slightly lower gets
-  no warning, even if it blames the other source.
-- Where a whole range of splits ties, the warning names the end that's furthest from the split shown,
-  by the largest gap in any share. If both ends are as far, either will do. Of several separate peaks
-  that tie, it names the furthest that has a variance at zero, or else the furthest.
-- Groups that share no judge and no routine are fitted with one common mean, and the report says so.
-  With events, that goes for groups in the same event, and is said only if an event has several.
-- Scores that differ only between such groups are refused, since either routines or judges could
-  explain them exactly.
-- A variance so small that it adds less than the tolerance to the likelihood may be reported as zero.
-- With events, the rules for boundary estimates, ties, exact fits, convergence and groups apply to
-  what's left after the event means. So scores that differ only between events give three boundary
-  estimates, and aren't refused.
-- With a single event, every number is as without `--event`.
-- A refusal that the event means cause has the word "event".
-- An event's name is shown as it first appears, trimmed, with a space for each line break or other
-  control character. CR LF is one line break, and a mark that changes the text's direction counts as
-  a control character.
-- The `--summary` line is never wrapped, and its counts have no thousands separators. If there are no
-  shares, it says that there's no variation, and gives no percents.
-- Its percents start from the unrounded shares, rounded down. The points that are left go, one each,
-  to the shares that lost the largest fractions. Fractions within 0.0001 of a point count as equal,
-  and then routines come first, then judges, then noise. If only the outer two of three fractions
-  differ by more than that, each point goes to the first that's equal to the largest still waiting.
-- A share that only rounds to 0% isn't called a boundary estimate.
+- **Scores.** A score is 0, or has a size from 1e-100 to 1e100, so that every variance fits in a
+  float. A blank score is an error, and isn't skipped.
+- **Names.** Letters and numerals are those of Unicode's categories L and N. So `①` and the modifier
+  letter `ʺ` are names, and an emoji or the circled `Ⓐ` is a ditto mark. Neither a ditto mark nor a
+  blank is filled in from the row above. Nothing but case and the spaces around a name is ignored,
+  so "Ann Li" with two spaces is another judge, and so is the Turkish "IŞIK" beside "Işık".
+- **Quoted cells over several lines.** The row is refused if each quote stands alone, as if it were
+  a whole cell, or if more than one of the row's lines reads as a whole row with a score. Otherwise
+  it's one score, and if the cell holds a separator too, the report warns of its line.
+- **Repeats.** A judge may score the same routine twice. Each row counts as a score with its own
+  noise, and the report names the first such line.
+- **Exact fits.** Scores fit exactly if they miss by no more than about 1e-15 of the largest score.
+  An event whose scores are all the same doesn't count toward the largest. Scores that are all the
+  same, or differ only between events, aren't refused: they give three boundary estimates, and no
+  shares.
+- **Tiny variances.** A variance that adds less than the tolerance to the likelihood may be reported
+  as zero.
+- **Ties.** Two splits differ if any variance's share does, by 1% of itself. A second peak that's
+  only slightly lower gets no warning, even if it blames the other source. The end of a range of
+  ties that's furthest from the split shown is the one with the largest gap in any share, and if
+  both ends are as far, either will do. Of several separate peaks that tie, the warning names the
+  furthest that has a variance at zero, or else the furthest.
+- **Groups.** Groups that share no judge and no routine are fitted with one common mean, or with
+  their event's. The report says so, but with events only if some event has several groups.
+- **Refusals.** A refusal that the event means cause has the word "event".
+- **Events' names.** A name is shown as it first appears, trimmed, with a space for each line break
+  or other control character. CR LF is one line break, and a mark that changes the text's direction
+  counts as a control character.
+- **The summary's line.** It's never wrapped, and its counts have no thousands separators.
+- **The summary's rounding.** It starts from the unrounded shares, and no share gets more than one
+  of the points that are left. Fractions within 0.0001 of a point count as equal, and then routines
+  come first, then judges, then noise. If only the outer two of three fractions differ by more than
+  that, each point goes to the first that's equal to the largest still waiting.
