@@ -1,10 +1,12 @@
-// These tests run the real main on a simulated machine.
+// These tests run the real main on a simulated machine. Those here are about how a run starts and
+// ends. The files in command/ each take one other subject, and share the helpers here.
 import system { FakeDisk, FakeEnv, FakeLog, FakeStdin, FakeStdout }
 import server/scenarios { CommandResult, run_command, start_command, write_file }
 
-const header = "judge,routine,score\n"
+pub const header = "judge,routine,score\n"
+pub const event_header = "judge,routine,score,event\n"
 
-const full_panel = """
+pub const full_panel = """
   judge,routine,score
   Ann,vault,9
   Bo,vault,8
@@ -14,7 +16,7 @@ const full_panel = """
   Bo,floor,3
   """
 
-const full_panel_report = """
+pub const full_panel_report = """
   Scores: 6   Routines: 3   Judges: 2
 
   Source    Variance  Std. dev.   Share
@@ -28,12 +30,38 @@ const full_panel_report = """
 
   """
 
-fn with_tool(scene: fn()) {
+pub const two_events = """
+  judge,routine,score,event
+  Alvarez,Mia,9.3,vault
+  Brandt,Mia,9.1,vault
+  Chen,Mia,9.4,vault
+  Alvarez,Noor,8.7,vault
+  Brandt,Noor,8.6,vault
+  Chen,Noor,8.7,vault
+  Alvarez,Ines,9.1,vault
+  Brandt,Ines,8.8,vault
+  Chen,Ines,9.2,vault
+  Dube,Mia,8.0,beam
+  Eze,Mia,7.9,beam
+  Fox,Mia,7.8,beam
+  Dube,Noor,7.1,beam
+  Eze,Noor,7.3,beam
+  Fox,Noor,7.0,beam
+  Dube,Ines,7.7,beam
+  Eze,Ines,7.7,beam
+  Fox,Ines,7.6,beam
+  """
+
+pub fn with_tool(scene: fn()) {
   scenarios.run(main, autostart: false, files: [("meet.csv", full_panel)], scene)
 }
 
-fn failure(exit_code: u8, message: Str) -> CommandResult {
+pub fn failure(exit_code: u8, message: Str) -> CommandResult {
   CommandResult { exit_code, stderr: "judgevar: {message}\n" }
+}
+
+pub fn summary_line(counts: Str, split: Str) -> CommandResult {
+  CommandResult { stdout: "Of the variation in {counts}, {split}.\n" }
 }
 
 test "a meet is read from a file or from standard input" with scenarios {
@@ -41,43 +69,6 @@ test "a meet is read from a file or from standard input" with scenarios {
   with_tool(() => {
     expect run_command("meet.csv") == expected
     expect run_command("-", input: full_panel) == expected
-  })
-}
-
-test "judges who each score one routine of their own are refused, with the reason" with scenarios {
-  with_tool(() => {
-    expect run_command("-", input: "{header}Ann,vault,9\nBo,beam,7\nCy,floor,8\n") == failure(
-      1,
-      "can't separate the effects: each judge scores just one routine that nobody else scores, "
-        + "so a low score could equally mean a weak routine or a harsh judge. "
-        + "Have judges score several routines, and share some with other judges.",
-    )
-  })
-}
-
-test "the other refusals say what's missing, and what would help" with scenarios {
-  (rows, reason) = each(
-    ("", "the file has no scores."),
-    (
-      "A,1,9\nA,2,7\nA,2,8\n",
-      "there's only one judge, so nobody's severity can be compared with another's. Add scores from other judges.",
-    ),
-    (
-      "A,1,9\nB,1,7\nB,1,8\n",
-      "there's only one routine, so nothing shows how much routines differ. Add scores for other routines.",
-    ),
-    (
-      "A,1,9\nA,2,7\nB,3,8\n",
-      "each routine has just one score, so differences between routines can't be told from noise. Have some routines scored by more than one judge.",
-    ),
-    (
-      "A,1,9\nB,1,7\nC,2,8\n",
-      "each judge gives just one score, so a judge's severity can't be told from noise. Have some judges score more than one routine.",
-    ),
-  )
-  with_tool(() => {
-    expect run_command("-", input: "{header}{rows}")
-      == failure(1, "can't separate the effects: {reason}")
   })
 }
 
@@ -114,35 +105,6 @@ test "a fit that hasn't converged prints no estimates" with scenarios {
   })
 }
 
-test "scores that differ only between separate groups are refused" with scenarios {
-  with_tool(() => {
-    ended = run_command("-", input: "{header}A,1,9\nB,1,9\nA,2,9\nC,3,7\n")
-    expect ended.exit_code == 1 and ended.stdout == ""
-    expect ended.stderr.contains("the scores differ only between groups")
-  })
-}
-
-test "input that can't be read exits with 2" with scenarios {
-  with_tool(() => {
-    expect run_command("x") == failure(2, "\"x\": no such file or folder")
-    expect run_command("-", input: "{header}Ann,vault,high")
-      == failure(2, "line 2: the score isn't a number")
-    expect run_command("-", input: "{header}Ann,\"vault,9")
-      == failure(2, "line 2: a quote isn't closed")
-    write_file("latin.csv", [u8(0xe9)])
-    expect run_command("latin.csv") == failure(2, "line 1: the file isn't UTF-8 text")
-    expect run_command("").exit_code == 2
-  })
-}
-
-test "a ditto mark that a spreadsheet saved isn't taken for a judge" with scenarios {
-  with_tool(() => {
-    input = "{header}Ann,1,9\n\"\"\"\",2,7\nBo,1,8\n\"\"\"\",2,4\n"
-    expect run_command("-", input: input)
-      == failure(2, "line 3: a ditto mark stands for a name. Write the name out")
-  })
-}
-
 test "a reader that goes away ends the tool with 141" with scenarios {
   with_tool(() => {
     process = start_command("meet.csv")
@@ -167,28 +129,6 @@ test "a fit that stalled has its own reason, and the same exit code" {
     message: "no estimates, as the fit didn't converge: it stopped improving before it reached a peak",
   }
 }
-
-const two_events = """
-  judge,routine,score,event
-  Alvarez,Mia,9.3,vault
-  Brandt,Mia,9.1,vault
-  Chen,Mia,9.4,vault
-  Alvarez,Noor,8.7,vault
-  Brandt,Noor,8.6,vault
-  Chen,Noor,8.7,vault
-  Alvarez,Ines,9.1,vault
-  Brandt,Ines,8.8,vault
-  Chen,Ines,9.2,vault
-  Dube,Mia,8.0,beam
-  Eze,Mia,7.9,beam
-  Fox,Mia,7.8,beam
-  Dube,Noor,7.1,beam
-  Eze,Noor,7.3,beam
-  Fox,Noor,7.0,beam
-  Dube,Ines,7.7,beam
-  Eze,Ines,7.7,beam
-  Fox,Ines,7.6,beam
-  """
 
 test "each event gets its own mean" with scenarios {
   expected = """
@@ -381,34 +321,6 @@ test "scores that differ only between events have three boundary estimates" with
   })
 }
 
-const event_header = "judge,routine,score,event\n"
-
-test "a meet with one routine in each event is refused, with the reason" with scenarios {
-  input = "{event_header}A,Mia,8.6,beam\nB,Mia,8.1,beam\nA,Noor,9.2,floor\nB,Noor,8.9,floor\n"
-    + "A,Ines,9.4,vault\nB,Ines,9.0,vault\n"
-  with_tool(() => {
-    expect run_command("--event event -", input: input) == failure(
-      1,
-      "can't separate the effects: each event has just one routine, so differences between "
-        + "routines can't be told from the event means. Add scores for other routines in the same "
-        + "events.",
-    )
-    expect run_command("--event event -", input: event_header)
-      == failure(1, "can't separate the effects: the file has no scores.")
-  })
-}
-
-test "scores that differ only between events and groups are refused" with scenarios {
-  input = "{event_header}A,1,9,beam\nB,1,9,beam\nA,2,9,beam\nC,3,7,beam\nA,1,5,floor\n"
-  with_tool(() => {
-    ended = run_command("--event event -", input: input)
-    expect ended.exit_code == 1 and ended.stdout == ""
-    expect ended.stderr.contains(
-      "apart from the event means, the scores differ only between groups"
-    )
-  })
-}
-
 test "a single event has the same numbers as no events" with scenarios {
   input = full_panel
       .replace("\n", ",\" All\r\naround \"\n")
@@ -419,27 +331,6 @@ test "a single event has the same numbers as no events" with scenarios {
     .replace("score:", "score for All around:")
   with_tool(() => {
     expect run_command("--event event -", input: input) == CommandResult { stdout: expected }
-  })
-}
-
-test "a blank event, or a column that can't hold events, exits with 2" with scenarios {
-  with_tool(() => {
-    expect run_command("--event event -", input: two_events.replace("9.4,vault", "9.4,"))
-      == failure(2, "line 4: the event is blank")
-    expect run_command("--event Day meet.csv")
-      == failure(2, "line 1: --event names \"Day\", but the header has no such column")
-    expect run_command("--event day -", input: "judge,routine,score,day,Day\n")
-      == failure(2, "line 1: --event names \"day\", but the header has more than one such column")
-    for (heading, reason) in [
-      ("", "blank"),
-      (" ", "blank"),
-      ("judge", "other than"),
-      (" Routine", "other than"),
-      ("SCORE", "other than"),
-    ] {
-      ended = run_command("--event '{heading}' meet.csv")
-      expect ended.exit_code == 2 and ended.stdout == "" and ended.stderr.contains(reason)
-    }
   })
 }
 
@@ -459,10 +350,6 @@ const uneven_panels = """
   Dube,Yuki floor,8.3
   Chen,Sara vault,9.3
   """
-
-fn summary_line(counts: Str, split: Str) -> CommandResult {
-  CommandResult { stdout: "Of the variation in {counts}, {split}.\n" }
-}
 
 test "--summary prints one line in place of the report" with scenarios {
   with_tool(() => {
@@ -605,52 +492,6 @@ test "without the repeated score, that chain is all noise" with scenarios {
   with_tool(() => {
     expect run_command("--event event -", input: chain_file(chain_marks))
       == CommandResult { stdout: expected }
-  })
-}
-
-fn ditto_mark_on(line: Int) -> CommandResult {
-  failure(2, "line {line}: a ditto mark stands for a name. Write the name out")
-}
-
-test "a ditto mark isn't taken for a routine, however it's written" with scenarios {
-  mark = each("’’", "‘’", "\u{ff02}", "»", "´´", "-//-")
-  input = "{header}A,Mia,8.1\nB,{mark},7.9\nC,{mark},8.0\nA,Noor,9.0\nB,{mark},8.5\nC,{mark},8.7\n"
-  with_tool(() => {
-    expect run_command("--summary -", input: input) == ditto_mark_on(3)
-  })
-}
-
-test "nor for an event, though a note may be one" with scenarios {
-  input = """
-    judge,routine,score,event,note
-    A,Mia,8.1,beam,fell
-    B,Mia,7.9,beam,’’
-    C,Mia,8.0,beam,?
-    A,Noor,9.0, -//- ,
-    B,Noor,8.5,beam,
-    C,Noor,8.7,beam,
-    """
-  with_tool(() => {
-    expect run_command("--event event -", input: input) == ditto_mark_on(5)
-  })
-}
-
-test "one letter or numeral of any script makes a name" with scenarios {
-  input = """
-    judge,routine,score,event
-    O’Neil,#7,8.1,’’
-    Do,#7,7.9,’’
-    李,#7,8.0,’’
-    O’Neil,“Mia”,9.0,’’
-    Do,“Mia”,8.5,’’
-    李,“Mia”,8.7,’’
-    O’Neil,Ⅲ,8.5,’’
-    Do,Ⅲ,8.1,’’
-    李,Ⅲ,8.5,’’
-    """
-  with_tool(() => {
-    expect run_command("--summary -", input: input)
-      == summary_line("9 scores", "75% comes from routines, 18% from judges and 7% from noise")
   })
 }
 
