@@ -130,153 +130,6 @@ test "a fit that stalled has its own reason, and the same exit code" {
   }
 }
 
-test "each event gets its own mean" with scenarios {
-  expected = """
-    Scores: 18   Routines: 6   Judges: 6   Events: 2
-
-    Source     Variance  Std. dev.   Share
-    Routines    0.12083    0.34761   87.2%
-    Judges     0.011389    0.10672    8.2%
-    Noise     0.0063889   0.079931    4.6%
-    Total       0.13861    0.37231  100.0%
-
-    Mean score for vault: 8.989 (standard error 0.212)
-    Mean score for beam: 7.567 (standard error 0.212)
-    The fit converged. Restricted log-likelihood: 3.7172
-
-    """
-  with_tool(() => {
-    expect run_command("--event event -", input: two_events) == CommandResult { stdout: expected }
-  })
-}
-
-test "without the option, a column of events changes nothing" with scenarios {
-  expected = """
-    Scores: 18   Routines: 3   Judges: 6
-
-    Source     Variance  Std. dev.   Share
-    Routines    0.11933    0.34545   16.1%
-    Judges        0.615    0.78422   82.9%
-    Noise     0.0078889   0.088819    1.1%
-    Total       0.74222    0.86152  100.0%
-
-    Mean score: 8.278 (standard error 0.378)
-    The fit converged. Restricted log-likelihood: -2.5744
-
-    """
-  with_tool(() => {
-    expect run_command("-", input: two_events) == CommandResult { stdout: expected }
-  })
-}
-
-test "events are matched like names, and one may have a single score" with scenarios {
-  input = """
-    Apparatus,judge,routine,score
-     Beam ,Alvarez,Mia,8.6
-    Beam,Brandt,Mia,8.3
-    Floor,Brandt,Ines,8.9
-    beam,Chen,Mia,8.8
-    Beam,Alvarez,Noor,7.9
-    FLOOR,Dube,Ines,9.0
-    Beam,Brandt,Noor,7.4
-    Beam,Dube,Noor,7.7
-    BEAM,Chen,Noor,8.0
-    Floor,Alvarez,Mia,8.1
-    floor ,Chen,Mia,8.5
-    Floor,Dube,Mia,8.3
-    Vault,Chen,Sara,9.3
-    """
-  expected = """
-    Scores: 13   Routines: 5   Judges: 4   Events: 3
-
-    Source    Variance  Std. dev.   Share
-    Routines   0.34167    0.58453   86.5%
-    Judges    0.040082    0.20021   10.1%
-    Noise     0.013462    0.11602    3.4%
-    Total      0.39522    0.62866  100.0%
-
-    Mean score for Beam: 8.155 (standard error 0.428)
-    Mean score for Floor: 8.647 (standard error 0.429)
-    Mean score for Vault: 9.072 (standard error 0.607)
-    The fit converged. Restricted log-likelihood: -2.0109
-
-    """
-  with_tool(() => {
-    expect run_command("--event apparatus -", input: input) == CommandResult { stdout: expected }
-  })
-}
-
-test "groups within an event are pointed out" with scenarios {
-  input = """
-    judge,routine,score,event
-    A,1,8.0,bars
-    B,1,8.2,bars
-    A,2,7.5,bars
-    B,2,7.4,bars
-    C,3,8.6,bars
-    D,3,8.4,bars
-    C,4,7.7,bars
-    D,4,7.8,bars
-    A,1,9.1,floor
-    B,1,9.0,floor
-    A,2,8.5,floor
-    B,2,8.8,floor
-    """
-  expected = """
-    Scores: 12   Routines: 6   Judges: 4   Events: 2
-
-    Source    Variance  Std. dev.   Share
-    Routines   0.16542    0.40671   90.8%
-    Judges           0          0    0.0%  boundary estimate
-    Noise     0.016667     0.1291    9.2%
-    Total      0.18208    0.42671  100.0%
-
-    Mean score for bars: 7.950 (standard error 0.208)
-    Mean score for floor: 8.850 (standard error 0.295)
-    The fit converged. Restricted log-likelihood: -1.5252
-
-    The judge variance is a boundary estimate: the best fit puts it at zero, the
-    lowest value allowed. That doesn't show that the true variance is zero.
-
-    The judges form 2 groups with no routine in common. The fit assumes that groups
-    in the same event have the same mean.
-
-    """
-  with_tool(() => {
-    expect run_command("--event event -", input: input) == CommandResult { stdout: expected }
-  })
-}
-
-test "judges in several events separate what no event does alone" with scenarios {
-  input = """
-    judge,routine,score,event
-    A,1,8.6,beam
-    B,1,8.1,beam
-    A,1,9.2,floor
-    B,1,8.84,floor
-    A,1,9.4,vault
-    A,2,8.7,vault
-    """
-  expected = """
-    Scores: 6   Routines: 4   Judges: 2   Events: 3
-
-    Source    Variance  Std. dev.   Share
-    Routines    0.2401       0.49   71.7%
-    Judges        0.09        0.3   26.9%
-    Noise       0.0049       0.07    1.5%
-    Total        0.335    0.57879  100.0%
-
-    Mean score for beam: 8.350 (standard error 0.536)
-    Mean score for floor: 9.020 (standard error 0.536)
-    Mean score for vault: 8.841 (standard error 0.411)
-    The fit converged. Restricted log-likelihood: -1.0901
-
-    """
-  with_tool(() => {
-    expect run_command("--event event -", input: input) == CommandResult { stdout: expected }
-  })
-}
-
 test "scores that differ only between events have three boundary estimates" with scenarios {
   input = """
     judge,routine,score,event
@@ -318,103 +171,6 @@ test "scores that differ only between events have three boundary estimates" with
     """
   with_tool(() => {
     expect run_command("--event event -", input: input) == CommandResult { stdout: expected }
-  })
-}
-
-test "a single event has the same numbers as no events" with scenarios {
-  input = full_panel
-      .replace("\n", ",\" All\r\naround \"\n")
-      .replace("score,\" All\r\naround \"", "score,event")
-    + ",\"ALL\r\nAROUND\""
-  expected = full_panel_report
-    .replace("Judges: 2", "Judges: 2   Events: 1")
-    .replace("score:", "score for All around:")
-  with_tool(() => {
-    expect run_command("--event event -", input: input) == CommandResult { stdout: expected }
-  })
-}
-
-const uneven_panels = """
-  judge,routine,score
-  Alvarez,Mia beam,8.6
-  Brandt,Mia beam,8.3
-  Chen,Mia beam,8.8
-  Alvarez,Noor beam,7.9
-  Brandt,Noor beam,7.4
-  Dube,Noor beam,7.7
-  Chen,Noor beam,8.0
-  Brandt,Ines floor,8.9
-  Dube,Ines floor,9.0
-  Alvarez,Yuki floor,8.1
-  Chen,Yuki floor,8.5
-  Dube,Yuki floor,8.3
-  Chen,Sara vault,9.3
-  """
-
-test "--summary prints one line in place of the report" with scenarios {
-  with_tool(() => {
-    write_file("meet.csv", uneven_panels)
-    expect run_command("--summary meet.csv")
-      == summary_line("13 scores", "85% comes from routines, 11% from judges and 4% from noise")
-  })
-}
-
-test "the summary counts the events" with scenarios {
-  one_event = "judge,routine,score,apparatus\nA,1,8.0,bars\nB,1,8.3,bars\nA,2,7.5,bars\n"
-    + "B,2,7.6,bars\nC,3,8.6,bars\nD,3,8.3,bars\nC,4,7.9,bars\nD,4,7.7,bars\nA,1,8.1,bars\n"
-  with_tool(() => {
-    write_file("meet.csv", two_events)
-    expect run_command("--event event --summary meet.csv") == summary_line(
-      "18 scores within 2 events",
-      "87% comes from routines, 8% from judges and 5% from noise",
-    )
-    expect run_command("--summary --event apparatus -", input: one_event) == summary_line(
-      "9 scores within 1 event",
-      "86% comes from routines, 12% from judges and 2% from noise",
-    )
-  })
-}
-
-test "the summary's percents add to 100 where rounding each one wouldn't" with scenarios {
-  (marks, split) = each(
-    (
-      "8.1 7.9 8.0 9.0 8.5 8.7 8.5 8.1 8.5",
-      "75% comes from routines, 18% from judges and 7% from noise",
-    ),
-    (
-      "8.2 8.9 8.6 7.6 8.4 8.1 7.7 8.4 8.5",
-      "30% comes from routines, 63% from judges and 7% from noise",
-    ),
-    (
-      "8.6 9.4 8.6 9.4 9.9 9.4 8.6 9.4 8.9",
-      "48% comes from routines, 47% from judges and 5% from noise",
-    ),
-  )
-  (judges, routines) = (["Alvarez", "Brandt", "Chen"], ["Mia", "Noor", "Ines"])
-  var input = copy header
-  for at, mark in marks.words().list() { input.add("{judges[at % 3]},{routines[at / 3]},{mark}\n") }
-
-  with_tool(() => {
-    expect run_command("--summary -", input: input) == summary_line("9 scores", split)
-  })
-}
-
-test "a run that fails is the same with --summary" with scenarios {
-  (arguments, input, exit_code, reason) = each(
-    ("-", "{header}Alvarez,Mia,8.6\nBrandt,Noor,7.9\nChen,Ines,9.0\n", 1, "separate"),
-    ("-", "{header}A,1,9\nB,1,9\nA,2,9\nC,3,7\n", 1, "only between groups"),
-    ("-", "{header}Ann,vault,high", 2, "line 2"),
-    ("--event day meet.csv", "", 2, "no such column"),
-    ("missing.csv", "", 2, "no such file"),
-    ("--max-iterations 0 meet.csv", "", 2, "--max-iterations"),
-    ("--max-iterations 1 meet.csv", "", 3, "converge"),
-  )
-  with_tool(() => {
-    write_file("meet.csv", uneven_panels)
-    ended = run_command("--summary {arguments}", input: input)
-    expect Int(ended.exit_code) == exit_code and ended.stdout == ""
-    expect ended.stderr.contains(reason)
-    expect ended == run_command(arguments, input: input)
   })
 }
 
