@@ -67,6 +67,25 @@ test "a bad row is refused with its line" {
   }
 }
 
+test "a row with several faults is refused for the one that ranks first" {
+  [judge, routine, event] = [each("Bo", "", "?"), each("Mia", "", "?"), each("beam", "", "?")]
+  (score, note) = (each("8", "high"), each("fell", "\",\n,\""))
+  ranked = [
+    (note != "fell", Problem.joined_rows),
+    (judge == "?" or routine == "?", Problem.ditto_mark),
+    (judge == "", Problem.no_judge),
+    (event == "?", Problem.ditto_mark),
+    (event == "", Problem.no_event),
+    (routine == "", Problem.no_routine),
+    (score == "high", Problem.not_a_number),
+  ]
+  (_, problem) = ranked.first_where(fault => fault.0) else return
+
+  text = "judge,routine,event,score,note\n{judge},{routine},{event},{score},{note}"
+  expect parse(text, "event") fails BadLine { line: 2, problem }
+  expect parse("{text},extra", "event") fails csv.ParseError { line: 2, kind: :wrong_cell_count }
+}
+
 test "zero and the ends of the range are scores" {
   (written, points) =
     each(("0", 0.0), ("-0.00", 0.0), ("0E-15", 0.0), ("1e-100", 1e-100), ("-1e100", -1e100))

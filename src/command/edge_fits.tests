@@ -52,6 +52,91 @@ test "where a range of splits ties, the warning names its far end" with scenario
   })
 }
 
+test "events and judges alone can give an exact fit, in separate groups too" with scenarios {
+  input = """
+    judge,routine,score,event
+    A,Mia,8.6,beam
+    B,Mia,8.2,beam
+    A,Noor,8.6,beam
+    B,Mia,9.0,floor
+    C,Mia,9.5,floor
+    D,Mia,9.1,vault
+    E,Noor,9.4,vault
+    """
+  expected = """
+    Scores: 7   Routines: 5   Judges: 5   Events: 3
+
+    Source    Variance  Std. dev.   Share
+    Routines         0          0    0.0%  boundary estimate
+    Judges    0.061667    0.24833  100.0%
+    Noise            0          0    0.0%  boundary estimate
+    Total     0.061667    0.24833  100.0%
+
+    Mean score for beam: 8.500 (standard error 0.143)
+    Mean score for floor: 9.300 (standard error 0.143)
+    Mean score for vault: 9.250 (standard error 0.176)
+    The fit is exact, so the restricted likelihood has no upper limit.
+
+    The routine variance is a boundary estimate: the best fit puts it at zero, the
+    lowest value allowed. That doesn't show that the true variance is zero.
+
+    The noise variance is a boundary estimate: the best fit puts it at zero, the
+    lowest value allowed. That doesn't show that the true variance is zero.
+
+    Routines and judges account for these scores with nothing left over, which is
+    rare in real judging. Check that no scores were copied or worked out from
+    others. The estimates are the limit of the fit as the noise goes to zero.
+
+    The judges form 3 groups with no routine in common. The fit assumes that groups
+    in the same event have the same mean.
+
+    """
+  with_tool(() => {
+    expect run_command("--event event -", input: input) == CommandResult { stdout: expected }
+  })
+}
+
+test "routines alone can give an exact fit, with a mean for each event" with scenarios {
+  input = """
+    judge,routine,score,event
+    A,Mia,8.6,beam
+    B,Mia,8.6,beam
+    C,Mia,8.6,beam
+    A,Noor,7.9,beam
+    B,Ines,8.1,beam
+    A,Mia,9.3,floor
+    C,Noor,8.8,floor
+    B,Noor,8.8,floor
+    """
+  expected = """
+    Scores: 8   Routines: 5   Judges: 3   Events: 2
+
+    Source    Variance  Std. dev.   Share
+    Routines   0.12833    0.35824  100.0%
+    Judges           0          0    0.0%  boundary estimate
+    Noise            0          0    0.0%  boundary estimate
+    Total      0.12833    0.35824  100.0%
+
+    Mean score for beam: 8.200 (standard error 0.207)
+    Mean score for floor: 9.050 (standard error 0.253)
+    The fit is exact, so the restricted likelihood has no upper limit.
+
+    The judge variance is a boundary estimate: the best fit puts it at zero, the
+    lowest value allowed. That doesn't show that the true variance is zero.
+
+    The noise variance is a boundary estimate: the best fit puts it at zero, the
+    lowest value allowed. That doesn't show that the true variance is zero.
+
+    Routines and judges account for these scores with nothing left over, which is
+    rare in real judging. Check that no scores were copied or worked out from
+    others. The estimates are the limit of the fit as the noise goes to zero.
+
+    """
+  with_tool(() => {
+    expect run_command("--event event -", input: input) == CommandResult { stdout: expected }
+  })
+}
+
 test "scores that differ only between events have three boundary estimates" with scenarios {
   input = """
     judge,routine,score,event

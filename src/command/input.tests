@@ -1,6 +1,43 @@
 // How the command takes the cells of a file, and what it says of one that's wrong.
 import server/scenarios { CommandResult, run_command, write_file }
-import ../main { failure, header, summary_line, two_events, with_tool }
+import ../main { event_header, failure, header, summary_line, two_events, with_tool }
+
+test "a spreadsheet's export is read, and a repeated score's line is named" with scenarios {
+  input = """
+    \u{feff}Score;Judge;Routine;note
+    13,466;Alvarez;Mia;
+    13,1;Brandt;Mia;
+    13,6;Chen;Mia;
+    ;;;
+    12,3;Alvarez;Noor;
+    12,133;Brandt;Noor;
+    13,8;Brandt;Ines;
+    14,366;Chen;Ines;
+    12,5; ALVAREZ ;noor;inquiry
+    12,9;Chen;Yuki;
+
+    """
+  expected = """
+    Scores: 9   Routines: 4   Judges: 3
+
+    Source     Variance  Std. dev.   Share
+    Routines    0.59587    0.77193   89.1%
+    Judges     0.064532    0.25403    9.6%
+    Noise     0.0083481   0.091368    1.2%
+    Total       0.66875    0.81777  100.0%
+
+    Mean score: 13.136 (standard error 0.414)
+    The fit converged. Restricted log-likelihood: -3.6047
+
+    Line 10 is the first on which a judge scores the same routine again. Every such
+    row was counted as a separate score.
+
+    """
+  with_tool(() => {
+    expect run_command("-", input: input.replace("\n", "\r\n"))
+      == CommandResult { stdout: expected }
+  })
+}
 
 test "input that can't be read exits with 2" with scenarios {
   with_tool(() => {
@@ -86,5 +123,27 @@ test "one letter or numeral of any script makes a name" with scenarios {
   with_tool(() => {
     expect run_command("--summary -", input: input)
       == summary_line("9 scores", "75% comes from routines, 18% from judges and 7% from noise")
+  })
+}
+
+test "a row with a ditto mark, blank names and a bad score is refused for the mark" with scenarios {
+  input = "{event_header}A,Mia,8.1,beam\n,?,high,\n"
+  with_tool(() => {
+    expect run_command("--event event -", input: input) == ditto_mark_on(3)
+  })
+}
+
+test "a stray quote in the header can't swallow the first score" with scenarios {
+  input = """
+    judge,routine,score,"note
+    A,Mia,8.1,fell"
+    B,Mia,7.8,
+    A,Noor,9.0,
+    B,Noor,8.5,
+
+    """
+  with_tool(() => {
+    expect run_command("-", input: input)
+      == failure(2, "line 1: a quote here joins several rows into one. Write out any ditto marks")
   })
 }

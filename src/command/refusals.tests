@@ -63,7 +63,10 @@ test "scores that differ only between separate groups are refused" with scenario
 }
 
 test "scores that differ only between events and groups are refused" with scenarios {
-  input = "{event_header}A,1,9,beam\nB,1,9,beam\nA,2,9,beam\nC,3,7,beam\nA,1,5,floor\n"
+  input = event_header + each(
+    "A,1,9,beam\nB,1,9,beam\nA,2,9,beam\nC,3,7,beam\nA,1,5,floor\n",
+    "A,Mia,9.0,beam\nB,Mia,9.0,beam\nA,Noor,9.0,beam\nC,Ines,7.5,beam\nA,Mia,8.2,floor\n",
+  )
   with_tool(() => {
     ended = run_command("--event event -", input: input)
     expect ended.exit_code == 1 and ended.stdout == ""

@@ -1,5 +1,5 @@
 // The command with --summary.
-import server/scenarios { run_command, write_file }
+import server/scenarios { CommandResult, run_command, write_file }
 import ../main { header, summary_line, two_events, with_tool }
 
 const uneven_panels = """
@@ -65,6 +65,40 @@ test "the summary's percents add to 100 where rounding each one wouldn't" with s
   with_tool(() => {
     expect run_command("--summary -", input: input) == summary_line("9 scores", split)
   })
+}
+
+test "the summary of equal scores says that there's no variation" with scenarios {
+  input = "{header}A,Mia,9.1\nB,Mia,9.1\nA,Noor,9.1\nB,Noor,9.1\n"
+  expected = "There is no variation in 4 scores, so there are no shares. "
+    + "The routine variance is a boundary estimate of zero. "
+    + "The judge variance is a boundary estimate of zero. "
+    + "The noise variance is a boundary estimate of zero. "
+    + "The fit is exact, and is the limit as the noise goes to zero.\n"
+  with_tool(() => {
+    expect run_command("--summary -", input: input) == CommandResult { stdout: expected }
+  })
+}
+
+test "the summary warns of a heading and a note that could hide rows" with scenarios {
+  input = """
+    judge,routine,score,"note,
+    if any"
+    A,Mia,8.1,
+    B,Mia,7.8,
+    A,Noor,9.0,"fell,
+    twice"
+    B,Noor,8.5,
+    A,Ines,8.5,
+    B,Ines,8.3,
+
+    """
+  expected = summary_line(
+    "6 scores",
+    "71% comes from routines, 24% from judges and 5% from noise. Warning: a quoted cell that runs "
+      + "over several lines is read as one cell, so if a quote is stray, the scores after it "
+      + "weren't counted. Line 1 has such a cell. Line 5 has such a cell",
+  )
+  with_tool(() => { expect run_command("--summary -", input: input) == expected })
 }
 
 test "a run that fails is the same with --summary" with scenarios {
