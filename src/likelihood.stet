@@ -1,12 +1,13 @@
 // The restricted likelihood of a split of the variance, without any matrix of scores by scores.
 //
 // The model is a network of resistors, each with a variance as its resistance. Every score joins
-// its routine to its judge, every routine is tied to its event's mean, and every judge is tied to
-// zero. Nothing joins a mean to zero, since it's unknown, and that makes the likelihood a
+// its routine to its judge, every routine is joined to its event's mean, and every judge is joined
+// to zero. Nothing joins a mean to zero, since it's unknown, and that makes the likelihood a
 // restricted one. Its log determinant is the sum of the logs of the resistances and of the pivots,
 // and its quadratic form is the power that the network uses.
 import math
 import ./additive { AdditiveFit }
+import ./electrical { Branch }
 import ./network { Network }
 
 pub type Source = routine | judge | noise
@@ -17,9 +18,6 @@ pub type Split = [F64; 3]
 // Stands in for a variance of zero, which would be an infinite conductance. The scores have only 16
 // digits, so no result can tell the difference.
 const almost_zero = 1e-60
-
-// A tie that's weaker than this changes nothing, and dividing by it could overflow.
-const negligible_conductance = 1e-200
 
 // `deviance` is -2 times the restricted log-likelihood when the split is multiplied by `factor`,
 // which is the best common factor for it. Both are in the additive fit's standard units.
@@ -62,16 +60,16 @@ pub fn evaluate<T: Smooth>(fit: AdditiveFit, split: [T; 3]) -> Evaluation<T> {
 // Returns each event's mean, when the split is multiplied by its best factor.
 pub fn means(fit: AdditiveFit, split: Split) -> List<Mean> {
   conductances = conductances_of(split)
-  ties = if fit.with_events is some(network) {
+  branches = if fit.with_events is some(network) {
     means_to_zero(reduce_events(fit, network, conductances), network, fit.levels.size)
   } else {
     [reduce_to_mean(fit, conductances).1]
   }
 
   factor = evaluate(fit, split).factor
-  List.filled_by(ties.size, event => Mean {
-    value: fit.baselines.levels[event] + (fit.center + fit.unit * ties[event].offset),
-    error: fit.unit * (factor / ties[event].conductance).sqrt(),
+  List.filled_by(branches.size, event => Mean {
+    value: fit.baselines.levels[event] + (fit.center + fit.unit * branches[event].voltage),
+    error: fit.unit * (factor / branches[event].conductance).sqrt(),
   })
 }
 
@@ -89,9 +87,12 @@ fn conductances_of<T: Smooth>(split: [T; 3]) -> Conductances<T> {
 // What removing the nodes adds up to. The scores' own resistances and leftover aren't in it yet.
 data Sums<T: Smooth> { power: Total<T>, log_determinant: Total<T> }
 
-// Removes every routine and judge of a single event, which leaves one tie from its mean to zero. No
-// link between two of them ever has a battery, so this is much faster than `reduce_events`.
-fn reduce_to_mean<T: Smooth>(fit: AdditiveFit, conductances: Conductances<T>) -> (Sums<T>, Tie<T>) {
+// Removes every routine and judge of a single event, which leaves one branch from its mean to zero.
+// No link between two of them ever has a battery, so this is much faster than `reduce_events`.
+fn reduce_to_mean<T: Smooth>(
+  fit: AdditiveFit,
+  conductances: Conductances<T>,
+) -> (Sums<T>, Branch<T>) {
   leaks = List.filled_by(fit.levels.size, node => if node < fit.routine_count {
     conductances.routine
   } else {
@@ -101,24 +102,24 @@ fn reduce_to_mean<T: Smooth>(fit: AdditiveFit, conductances: Conductances<T>) ->
   network = fit.network
   elimination = network.eliminate(conductances.score, leaks)
 
-  absent = Tie<T> { conductance: 0.0, offset: 0.0 }
+  absent = Branch<T> { conductance: 0.0, voltage: 0.0 }
   var to_mean = List.filled(leaks.size, absent), to_zero = List.filled(leaks.size, absent)
   for node, level in fit.levels {
-    tie = Tie<T> { conductance: leaks[node], offset: absent.offset + level }
-    if node < fit.routine_count { to_mean[node] = tie } else { to_zero[node] = tie }
+    branch = Branch<T> { conductance: leaks[node], voltage: absent.voltage + level }
+    if node < fit.routine_count { to_mean[node] = branch } else { to_zero[node] = branch }
   }
 
   var mean_to_zero = copy absent, power = Total<T> {}, log_determinant = Total<T> {}
   for from in network.order {
-    (mean_tie, zero_tie, total) = (to_mean[from], to_zero[from], elimination.totals[from])
+    (mean_branch, zero_branch, total) = (to_mean[from], to_zero[from], elimination.totals[from])
     for link in network.nodes[from].first_link..network.nodes[from].end_link {
       (to, share) = (network.links[link].to, elimination.shares[link])
-      power.add(to_mean[to].join(mean_tie.conductance * share, mean_tie.offset))
-      power.add(to_zero[to].join(zero_tie.conductance * share, zero_tie.offset))
+      power.add(to_mean[to].add_parallel(mean_branch.conductance * share, mean_branch.voltage))
+      power.add(to_zero[to].add_parallel(zero_branch.conductance * share, zero_branch.voltage))
     }
 
-    in_series = mean_tie.conductance * (zero_tie.conductance / total)
-    power.add(mean_to_zero.join(in_series, mean_tie.offset - zero_tie.offset))
+    in_series = mean_branch.conductance * (zero_branch.conductance / total)
+    power.add(mean_to_zero.add_parallel(in_series, mean_branch.voltage - zero_branch.voltage))
     log_determinant.add((total / leaks[from]).ln())
   }
 
@@ -126,12 +127,12 @@ fn reduce_to_mean<T: Smooth>(fit: AdditiveFit, conductances: Conductances<T>) ->
   (Sums { power, log_determinant }, mean_to_zero)
 }
 
-// Each node's whole conductance when it's removed, and its ties then, along links and to zero.
+// Each node's whole conductance when it's removed, and its branches then, along links and to zero.
 data Reduction<T: Smooth> {
   sums: Sums<T>,
   totals: List<T>,
-  ties: List<Tie<T>>,
-  to_zero: List<Tie<T>>,
+  branches: List<Branch<T>>,
+  to_zero: List<Branch<T>>,
 }
 
 // With several events, each mean is a node that's removed in its turn, so that many events take
@@ -142,37 +143,44 @@ fn reduce_events<T: Smooth>(
   network: Network,
   conductances: Conductances<T>,
 ) -> Reduction<T> {
-  absent = Tie<T> { conductance: 0.0, offset: 0.0 }
+  absent = Branch<T> { conductance: 0.0, voltage: 0.0 }
   var totals = List.filled(network.nodes.size, absent.conductance)
-  var ties = List.filled(network.links.size, absent), to_zero = List.filled(totals.size, absent)
-  var tie_to = List.filled(totals.size, absent), power = Total<T> {}, log_determinant = Total<T> {}
+  var branches = List.filled(network.links.size, absent), to_zero = List.filled(totals.size, absent)
+  var branch_to = List.filled(totals.size, absent)
+  var power = Total<T> {}
+  var log_determinant = Total<T> {}
   for from in network.order {
     node = network.nodes[from]
     for link in network.links[node.first_link..node.end_link] {
-      tie_to[link.to] = if link.to >= fit.levels.size and link.resistors > 0 {
-        Tie<T> { conductance: conductances.routine, offset: absent.offset + fit.levels[from] }
+      branch_to[link.to] = if link.to >= fit.levels.size and link.resistors > 0 {
+        Branch<T> { conductance: conductances.routine, voltage: absent.voltage + fit.levels[from] }
       } else {
-        Tie<T> { ..absent, conductance: conductances.score * F64(link.resistors) }
+        Branch<T> { ..absent, conductance: conductances.score * F64(link.resistors) }
       }
     }
 
     is_judge = fit.routine_count <= from < fit.levels.size
     if is_judge {
-      to_zero[from] = Tie<T> {
+      to_zero[from] = Branch<T> {
         conductance: conductances.judge,
-        offset: absent.offset + fit.levels[from],
+        voltage: absent.voltage + fit.levels[from],
       }
     }
 
     // A node that was removed joins each two of its neighbors.
     for link in node.incoming {
       removed = network.links[link].from
-      (share, offset) = (ties[link].conductance / totals[removed], ties[link].offset)
-      var used =
-        to_zero[from].merge(to_zero[removed].conductance * share, to_zero[removed].offset - offset)
+      (share, voltage) = (branches[link].conductance / totals[removed], branches[link].voltage)
+      var used = to_zero[from].add_parallel_keeping_digits(
+        to_zero[removed].conductance * share,
+        to_zero[removed].voltage - voltage,
+      )
       for other in link + 1..network.nodes[removed].end_link {
-        tie = ties[other]
-        used += tie_to[network.links[other].to].merge(tie.conductance * share, tie.offset - offset)
+        branch = branches[other]
+        used += branch_to[network.links[other].to].add_parallel_keeping_digits(
+          branch.conductance * share,
+          branch.voltage - voltage,
+        )
       }
 
       power.add(used)
@@ -180,8 +188,8 @@ fn reduce_events<T: Smooth>(
 
     var total = to_zero[from].conductance
     for link in node.first_link..node.end_link {
-      ties[link] = tie_to[network.links[link].to]
-      total += ties[link].conductance
+      branches[link] = branch_to[network.links[link].to]
+      total += branches[link].conductance
     }
 
     totals[from] = total
@@ -190,23 +198,28 @@ fn reduce_events<T: Smooth>(
     log_determinant.add(total.ln())
   }
 
-  Reduction { sums: Sums { power, log_determinant }, totals, ties, to_zero }
+  Reduction { sums: Sums { power, log_determinant }, totals, branches, to_zero }
 }
 
-// Returns the one tie that the whole network amounts to, between each event's mean and zero.
-fn means_to_zero(reduction: Reduction<F64>, network: Network, first_event: Size) -> List<Tie<F64>> {
-  Reduction { totals, ties, to_zero, .. } = reduction
+// Returns the one branch that the whole network amounts to, between each event's mean and zero.
+fn means_to_zero(
+  reduction: Reduction<F64>,
+  network: Network,
+  first_event: Size,
+) -> List<Branch<F64>> {
+  Reduction { totals, branches, to_zero, .. } = reduction
   var potentials = List.filled(totals.size, 0.0)
   for from in reverse network.order {
-    var pull = to_zero[from].conductance * to_zero[from].offset
+    var pull = to_zero[from].conductance * to_zero[from].voltage
     for link in network.nodes[from].first_link..network.nodes[from].end_link {
-      pull += ties[link].conductance * (potentials[network.links[link].to] + ties[link].offset)
+      pull += branches[link].conductance
+        * (potentials[network.links[link].to] + branches[link].voltage)
     }
 
     potentials[from] = pull / totals[from]
   }
 
-  var currents = List.filled(totals.size, 0.0), found = List<Tie<F64>>()
+  var currents = List.filled(totals.size, 0.0), found = List<Branch<F64>>()
   for event in first_event..totals.size {
     // A current into the event reaches only the nodes on the path of first links from it.
     var from = event, resistance = 0.0
@@ -216,39 +229,16 @@ fn means_to_zero(reduction: Reduction<F64>, network: Network, first_event: Size)
       resistance += current * current / totals[from]
       if node.first_link == node.end_link { break }
       for link in node.first_link..node.end_link {
-        currents[network.links[link].to] += current * ties[link].conductance / totals[from]
+        currents[network.links[link].to] += current * branches[link].conductance / totals[from]
       }
 
       from = network.links[node.first_link].to
     }
 
-    found.push(Tie { conductance: 1.0 / resistance, offset: -potentials[event] })
+    found.push(Branch { conductance: 1.0 / resistance, voltage: -potentials[event] })
   }
 
   found
-}
-
-// A resistor in series with a battery, whose voltage is the offset.
-data Tie<T> { conductance: T, offset: T }
-
-// Puts another tie in parallel with this one, and returns the power that their disagreement uses.
-fn Tie.join<T: Smooth>(edit self, conductance: T, offset: T) -> T {
-  if conductance.real() < negligible_conductance { return 0.0 }
-
-  gap = offset - @offset
-  share = conductance / (@conductance + conductance)
-  power = @conductance * share * gap * gap
-  @conductance += conductance
-  @offset += share * gap
-  power
-}
-
-// The same, but it moves the stronger tie's offset, which then keeps its digits even if it's
-// near 0.
-inline fn Tie.merge<T: Smooth>(edit self, conductance: T, offset: T) -> T {
-  if conductance.real() <= @conductance.real() { return @join(conductance, offset) }
-  weaker = replace(edit self, Tie { conductance, offset })
-  @join(weaker.conductance, weaker.offset)
 }
 
 // Kahan's compensated sum. A plain sum of a million terms would drown the fit's tolerance.
