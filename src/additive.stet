@@ -5,16 +5,17 @@
 import math
 import ./baselines { Baselines }
 import ./network { Network, residuals }
+import ./nodes { Numbering, Role }
 import ./scores { Meet }
 
 // Everything is in standard units, in which a score is `(remainder - center) / unit`. The network
-// has a node for each routine and then one for each judge, and a resistor for each score.
+// has a node for each routine and each judge, and a resistor for each score.
 pub type AdditiveFit {
   pub readonly baselines: Baselines,
   pub readonly center: F64,
   pub readonly unit: F64,
   pub readonly score_count: Size,
-  pub readonly routine_count: Size,
+  pub readonly numbering: Numbering,
   pub readonly routine_events: List<Size>,
   // how many more levels routines add to those of events and judges
   pub readonly routine_freedom: Int,
@@ -38,17 +39,17 @@ pub fn AdditiveFit.new(meet: Meet) -> AdditiveFit {
   center = (low + high) / 2.0
   unit = 1.0.ldexp((high - low).frexp().1)  // Dividing by a power of two is exact.
 
-  ends: List<(Size, Size)> = meet.scores.map(
-    score => (score.assignment.routine, Size(meet.routine_count + score.assignment.judge))
-  )
-  network = Network(meet.routine_count + meet.judge_count, ends)
+  numbering = Numbering { routine_count: meet.routine_count, judge_count: meet.judge_count }
+  ends: List<(Size, Size)> =
+    meet.scores.map(score => (score.assignment.routine, numbering.of_judge(score.assignment.judge)))
+  network = Network(numbering.count_without_events(), ends)
   values = baselines.remainders.map(remainder => (remainder - center) / unit)
   routine_freedom = meet.routine_count
     - network.group_count()
     - meet.event_count()
     + Set.of(baselines.circuits).size
   fitted = network.least_squares(ends, values)
-  levels = anchored(fitted, network.groups(), meet.routine_count, routine_freedom)
+  levels = anchored(fitted, network.groups(), numbering, routine_freedom)
 
   // A decimal such as 9.1 isn't exactly a float, so scores that add up on paper miss by this much.
   var largest = max(baselines.largest, max(low.abs(), high.abs())) / unit
@@ -69,9 +70,13 @@ pub fn AdditiveFit.new(meet: Meet) -> AdditiveFit {
   } else {
     spokes = List.filled_by(
       meet.routine_count,
-      routine => (Size(routine), Size(levels.size + routine_events[routine])),
+      routine => (Size(routine), numbering.of_event(routine_events[routine])),
     )
-    Network(levels.size + meet.event_count(), ends + spokes, meet.event_count())
+    Network(
+      numbering.count_without_events() + meet.event_count(),
+      ends + spokes,
+      meet.event_count(),
+    )
   }
 
   AdditiveFit {
@@ -79,7 +84,7 @@ pub fn AdditiveFit.new(meet: Meet) -> AdditiveFit {
     center,
     unit,
     score_count: values.size,
-    routine_count: meet.routine_count,
+    numbering,
     routine_events,
     routine_freedom,
     network,
@@ -93,25 +98,33 @@ pub fn AdditiveFit.new(meet: Meet) -> AdditiveFit {
 // Adding a constant to all of a group's levels changes no fitted score. If the judges' levels are
 // nearly equal, or the routines' are, this moves those next to 0, where floats are finest, so that
 // the likelihood's arithmetic doesn't round their differences away.
-fn anchored(levels: [F64], groups: [Size], routine_count: Size, routine_freedom: Int) -> List<F64> {
-  var by_routine = relative_to(levels, groups, 0, routine_count)
+fn anchored(
+  levels: [F64],
+  groups: [Size],
+  numbering: Numbering,
+  routine_freedom: Int,
+) -> List<F64> {
+  var by_routine = relative_to(levels, groups, numbering, :routine)
 
   // If routines add nothing, a group's differ only by rounding. That has to go, since the best fit
   // may have neither routine variance nor noise to explain it.
   if routine_freedom == 0 {
-    for routine in 0..routine_count { by_routine[routine] = 0.0 }
+    for routine in 0..numbering.routine_count { by_routine[routine] = 0.0 }
   }
 
-  by_judge = relative_to(levels, groups, routine_count, levels.size)
-  routine_spread = math.sum_of(by_routine[..routine_count], level => level * level)
-  judge_spread = math.sum_of(by_judge[routine_count..], level => level * level)
+  by_judge = relative_to(levels, groups, numbering, :judge)
+  routine_spread = math.sum_of(numbering.routines_in(by_routine), level => level * level)
+  judge_spread = math.sum_of(numbering.judges_in(by_judge), level => level * level)
   if routine_spread < judge_spread { by_routine } else { by_judge }
 }
 
-// Shifts each group so that one of its nodes in `start..end` is at 0.
-fn relative_to(levels: [F64], groups: [Size], start: Size, end: Size) -> List<F64> {
+// Shifts each group so that one of its nodes with that role is at 0.
+fn relative_to(levels: [F64], groups: [Size], numbering: Numbering, role: Role) -> List<F64> {
   var anchors = List.filled(levels.size, 0.0)
-  for node in start..end { anchors[groups[node]] = levels[node] }
+  for node, level in levels {
+    if numbering.role(node) == role { anchors[groups[node]] = level }
+  }
+
   List.filled_by(levels.size, node => levels[node] - anchors[groups[node]])
 }
 

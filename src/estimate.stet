@@ -68,8 +68,10 @@ fn from_search(fit: AdditiveFit, best: Point, rival: Point?) -> Estimate {
 
 fn has_split_event(fit: AdditiveFit) -> Bool {
   groups = fit.network.groups()
-  parts =
-    List.filled_by(fit.routine_count, routine => (fit.routine_events[routine], groups[routine]))
+  parts = List.filled_by(
+    fit.numbering.routine_count,
+    routine => (fit.routine_events[routine], groups[routine]),
+  )
   Set.of(parts).size > fit.event_count()
 }
 

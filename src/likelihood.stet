@@ -61,7 +61,7 @@ pub fn evaluate<T: Smooth>(fit: AdditiveFit, split: [T; 3]) -> Evaluation<T> {
 pub fn means(fit: AdditiveFit, split: Split) -> List<Mean> {
   conductances = conductances_of(split)
   branches = if fit.with_events is some(network) {
-    means_to_zero(reduce_events(fit, network, conductances), network, fit.levels.size)
+    means_to_zero(reduce_events(fit, network, conductances), network, fit.numbering.of_event(0))
   } else {
     [reduce_to_mean(fit, conductances).1]
   }
@@ -93,7 +93,7 @@ fn reduce_to_mean<T: Smooth>(
   fit: AdditiveFit,
   conductances: Conductances<T>,
 ) -> (Sums<T>, Branch<T>) {
-  leaks = List.filled_by(fit.levels.size, node => if node < fit.routine_count {
+  leaks = List.filled_by(fit.levels.size, node => if fit.numbering.role(node) is :routine {
     conductances.routine
   } else {
     conductances.judge
@@ -106,7 +106,11 @@ fn reduce_to_mean<T: Smooth>(
   var to_mean = List.filled(leaks.size, absent), to_zero = List.filled(leaks.size, absent)
   for node, level in fit.levels {
     branch = Branch<T> { conductance: leaks[node], voltage: absent.voltage + level }
-    if node < fit.routine_count { to_mean[node] = branch } else { to_zero[node] = branch }
+    if fit.numbering.role(node) is :routine {
+      to_mean[node] = branch
+    } else {
+      to_zero[node] = branch
+    }
   }
 
   var mean_to_zero = copy absent, power = Total<T> {}, log_determinant = Total<T> {}
@@ -152,15 +156,15 @@ fn reduce_events<T: Smooth>(
   for from in network.order {
     node = network.nodes[from]
     for link in network.links[node.first_link..node.end_link] {
-      branch_to[link.to] = if link.to >= fit.levels.size and link.resistors > 0 {
+      branch_to[link.to] = if fit.numbering.role(link.to) is :event and link.resistors > 0 {
         Branch<T> { conductance: conductances.routine, voltage: absent.voltage + fit.levels[from] }
       } else {
         Branch<T> { ..absent, conductance: conductances.score * F64(link.resistors) }
       }
     }
 
-    is_judge = fit.routine_count <= from < fit.levels.size
-    if is_judge {
+    role = fit.numbering.role(from)
+    if role is :judge {
       to_zero[from] = Branch<T> {
         conductance: conductances.judge,
         voltage: absent.voltage + fit.levels[from],
@@ -193,8 +197,8 @@ fn reduce_events<T: Smooth>(
     }
 
     totals[from] = total
-    if from < fit.routine_count { total /= conductances.routine }
-    if is_judge { total /= conductances.judge }
+    if role is :routine { total /= conductances.routine }
+    if role is :judge { total /= conductances.judge }
     log_determinant.add(total.ln())
   }
 

@@ -174,8 +174,8 @@ fn promising(fit: AdditiveFit, grid: [List<Split>]) -> List<Split> {
 // If there's very little noise, the best split is near this one, and may be far off the grid.
 fn least_squares_split(fit: AdditiveFit) -> Split {
   [
-    sample_variance(fit.levels[..fit.routine_count]),
-    sample_variance(fit.levels[fit.routine_count..]),
+    sample_variance(fit.numbering.routines_in(fit.levels)),
+    sample_variance(fit.numbering.judges_in(fit.levels)),
     fit.residual_squares / F64(fit.residual_freedom()),
   ]
 }
