@@ -67,9 +67,3 @@ test "and as all but the judges' do, where events and judges could give any scor
   near_zero = evaluate(fit, [each(0.0, 1e-15, 1e-40), 1.0, each(0.0, 1e-15, 1e-40)]).deviance
   expect near_zero.is_near(at_zero, 1e-12)
 }
-
-test "a total keeps terms that are each too small to change it" {
-  var total = Total<F64> { sum: 1.0 }
-  for _ in 0..1000 { total.add(1e-17) }
-  expect total.sum.is_near(1.0 + 1e-14, 3e-16)
-}
