@@ -39,10 +39,10 @@ pub fn AdditiveFit.new(meet: Meet) -> AdditiveFit {
   center = (low + high) / 2.0
   unit = 1.0.ldexp((high - low).frexp().1)  // Dividing by a power of two is exact.
 
-  numbering = Numbering { routine_count: meet.routine_count, judge_count: meet.judge_count }
+  numbering = Numbering(meet.routine_count, meet.judge_count)
   ends: List<(Size, Size)> =
     meet.scores.map(score => (score.assignment.routine, numbering.of_judge(score.assignment.judge)))
-  network = Network(numbering.count_without_events(), ends)
+  network = Network(numbering.count_without_events, ends)
   values = baselines.remainders.map(remainder => (remainder - center) / unit)
   routine_freedom = meet.routine_count
     - network.group_count()
@@ -72,11 +72,7 @@ pub fn AdditiveFit.new(meet: Meet) -> AdditiveFit {
       meet.routine_count,
       routine => (Size(routine), numbering.of_event(routine_events[routine])),
     )
-    Network(
-      numbering.count_without_events() + meet.event_count(),
-      ends + spokes,
-      meet.event_count(),
-    )
+    Network(numbering.count_without_events + meet.event_count(), ends + spokes, meet.event_count())
   }
 
   AdditiveFit {

@@ -75,9 +75,6 @@ fn reduce_single_event<T: Smooth>(fit: AdditiveFit, conductances: Conductances<T
   Reduction { power, log_determinant, means: [mean_to_zero] }
 }
 
-// Each node's whole conductance when it's removed, and its branches then, along links and to zero.
-data Removals<T: Smooth> { totals: List<T>, branches: List<Branch<T>>, to_zero: List<Branch<T>> }
-
 // With several events, each mean is a node that's removed in its turn, so that many events take
 // little more time than a few. Its turn comes after its routines'. Otherwise a routine variance of
 // 0 would leave loops of infinite conductance among them, where rounding would use infinite power.
@@ -87,103 +84,156 @@ fn reduce_several_events<T: Smooth>(
   conductances: Conductances<T>,
   needs_means: Bool,
 ) -> Reduction<T> {
-  absent = Branch<T> { conductance: 0.0, voltage: 0.0 }
-  var totals = List.filled(network.nodes.size, absent.conductance)
-  var branches = List.filled(network.links.size, absent), to_zero = List.filled(totals.size, absent)
-  var branch_to = List.filled(totals.size, absent)
-  var power = Total<T> {}
-  var log_determinant = Total<T> {}
-  for from in network.order {
-    node = network.nodes[from]
-    for link in network.links[node.first_link..node.end_link] {
-      branch_to[link.to] = if fit.numbering.role(link.to) is :event and link.resistors > 0 {
-        Branch<T> { conductance: conductances.routine, voltage: absent.voltage + fit.levels[from] }
-      } else {
-        Branch<T> { ..absent, conductance: conductances.score * F64(link.resistors) }
-      }
+  var removals = Removals.new<T>(network), power = Total<T> {}, log_determinant = Total<T> {}
+  for node in network.order {
+    removals.set_own_branches(fit, network, conductances, node)
+    removals.inherit_branches(network, node, edit power)
+    pivot = removals.finish(network, node)
+
+    // A routine or a judge brings its own resistance to the determinant too.
+    factor = match fit.numbering.role(node) {
+      :routine => pivot / conductances.routine
+      :judge => pivot / conductances.judge
+      :event => pivot
     }
 
-    role = fit.numbering.role(from)
-    if role is :judge {
-      to_zero[from] = Branch<T> {
-        conductance: conductances.judge,
-        voltage: absent.voltage + fit.levels[from],
-      }
-    }
-
-    // A node that was removed joins each two of its neighbors.
-    for link in node.incoming {
-      removed = network.links[link].from
-      (share, voltage) = (branches[link].conductance / totals[removed], branches[link].voltage)
-      var used = to_zero[from].add_parallel_keeping_digits(
-        to_zero[removed].conductance * share,
-        to_zero[removed].voltage - voltage,
-      )
-      for other in link + 1..network.nodes[removed].end_link {
-        branch = branches[other]
-        used += branch_to[network.links[other].to].add_parallel_keeping_digits(
-          branch.conductance * share,
-          branch.voltage - voltage,
-        )
-      }
-
-      power.add(used)
-    }
-
-    var total = to_zero[from].conductance
-    for link in node.first_link..node.end_link {
-      branches[link] = branch_to[network.links[link].to]
-      total += branches[link].conductance
-    }
-
-    totals[from] = total
-    if role is :routine { total /= conductances.routine }
-    if role is :judge { total /= conductances.judge }
-    log_determinant.add(total.ln())
+    log_determinant.add(factor.ln())
   }
 
-  if not needs_means { return Reduction { power, log_determinant, means: [] } }
-  means = means_to_zero(Removals { totals, branches, to_zero }, network, fit.numbering.of_event(0))
+  means = if needs_means { removals.means(fit, network) } else { [] }
   Reduction { power, log_determinant, means }
 }
 
-// Returns the one branch that the whole network amounts to, between each event's mean and zero.
-fn means_to_zero<T: Smooth>(
-  removals: Removals<T>,
+// The branches that each node had when its turn came.
+data Removals<T: Smooth> {
+  along_link: List<Branch<T>>,
+  to_zero: List<Branch<T>>,
+  totals: List<T>,               // each node's whole conductance, which is its pivot
+  to_neighbor: List<Branch<T>>,  // from the node whose turn it is, while they're being worked out
+}
+
+fn Removals.new<T: Smooth>(network: Network) -> Removals<T> {
+  absent = Branch<T> { conductance: 0.0, voltage: 0.0 }
+  Removals {
+    along_link: List.filled(network.links.size, absent),
+    to_zero: List.filled(network.nodes.size, absent),
+    totals: List.filled(network.nodes.size, absent.conductance),
+    to_neighbor: List.filled(network.nodes.size, absent),
+  }
+}
+
+// Starts a node's turn with the branches that the model gives it. Those for scores have no battery.
+// A routine's to its event's mean and a judge's to zero have the node's level as their voltage.
+fn Removals.set_own_branches<T: Smooth>(
+  edit self,
+  fit: AdditiveFit,
   network: Network,
-  first_event: Size,
-) -> List<Branch<T>> {
-  Removals { totals, branches, to_zero } = removals
+  conductances: Conductances<T>,
+  node: Size,
+) {
   zero: T = 0.0
-  var potentials = List.filled(totals.size, zero)
-  for from in reverse network.order {
-    var pull = to_zero[from].conductance * to_zero[from].voltage
-    for link in network.nodes[from].first_link..network.nodes[from].end_link {
-      pull += branches[link].conductance
-        * (potentials[network.links[link].to] + branches[link].voltage)
+  for link in network.links[network.nodes[node].first_link..network.nodes[node].end_link] {
+    is_to_own_event = link.resistors > 0 and fit.numbering.role(link.to) is :event
+    @to_neighbor[link.to] = if is_to_own_event {
+      Branch { conductance: conductances.routine, voltage: zero + fit.levels[node] }
+    } else {
+      Branch { conductance: conductances.score * F64(link.resistors), voltage: zero }
     }
-
-    potentials[from] = pull / totals[from]
   }
 
-  var currents = List.filled(totals.size, zero), found = List<Branch<T>>()
-  for event in first_event..totals.size {
-    // A current into the event reaches only the nodes on the path of first links from it.
-    var from = event, resistance = zero
-    currents[event] = 1.0
-    loop {
-      (node, current) = (network.nodes[from], replace(edit currents[from], 0.0))
-      resistance += current * current / totals[from]
-      if node.first_link == node.end_link { break }
-      for link in node.first_link..node.end_link {
-        currents[network.links[link].to] += current * branches[link].conductance / totals[from]
-      }
+  if fit.numbering.role(node) is :judge {
+    @to_zero[node] = Branch { conductance: conductances.judge, voltage: zero + fit.levels[node] }
+  }
+}
 
-      from = network.links[node.first_link].to
+// A node that was removed joins each two of its neighbors. This adds the branches that earlier
+// removals have left to this node, and the power that they use.
+fn Removals.inherit_branches<T: Smooth>(
+  edit self,
+  network: Network,
+  node: Size,
+  edit power: Total<T>,
+) {
+  for link in network.nodes[node].incoming {
+    removed = network.links[link].from
+    (share, voltage) = (@along_link[link].conductance / @totals[removed], @along_link[link].voltage)
+    var used = @to_zero[node].add_parallel_keeping_digits(
+      @to_zero[removed].conductance * share,
+      @to_zero[removed].voltage - voltage,
+    )
+    for other in link + 1..network.nodes[removed].end_link {
+      branch = @along_link[other]
+      used += @to_neighbor[network.links[other].to].add_parallel_keeping_digits(
+        branch.conductance * share,
+        branch.voltage - voltage,
+      )
     }
 
-    found.push(Branch { conductance: 1.0 / resistance, voltage: -potentials[event] })
+    power.add(used)
+  }
+}
+
+// Ends a node's turn, keeps its branches, and returns its pivot.
+fn Removals.finish<T: Smooth>(edit self, network: Network, node: Size) -> T {
+  var total = @to_zero[node].conductance
+  for link in network.nodes[node].first_link..network.nodes[node].end_link {
+    @along_link[link] = @to_neighbor[network.links[link].to]
+    total += @along_link[link].conductance
   }
 
-  found
+  @totals[node] = total
+  total
+}
+
+// Once every node is removed, returns the branch between each event's mean and zero.
+fn Removals.means<T: Smooth>(self, fit: AdditiveFit, network: Network) -> List<Branch<T>> {
+  zero: T = 0.0
+  potentials = @potentials(network)
+  var currents = List.filled(potentials.size, zero)
+  List.filled_by(fit.event_count(), event => {
+    node = fit.numbering.of_event(event)
+    resistance = @resistance_to_zero(network, node, edit currents)
+    Branch { conductance: 1.0 / resistance, voltage: -potentials[node] }
+  })
+}
+
+// Returns the potential that the batteries give each one.
+fn Removals.potentials<T: Smooth>(self, network: Network) -> List<T> {
+  zero: T = 0.0
+  var potentials = List.filled(@totals.size, zero)
+  for node in reverse network.order {
+    var pull = @to_zero[node].conductance * @to_zero[node].voltage
+    for link in network.nodes[node].first_link..network.nodes[node].end_link {
+      branch = @along_link[link]
+      pull += branch.conductance * (potentials[network.links[link].to] + branch.voltage)
+    }
+
+    potentials[node] = pull / @totals[node]
+  }
+
+  potentials
+}
+
+// A current into `start` reaches only the nodes on the path of first links from it. So that those
+// are all that this costs, the caller lends it `currents`, which has a 0 for each node before and
+// after.
+fn Removals.resistance_to_zero<T: Smooth>(
+  self,
+  network: Network,
+  start: Size,
+  edit currents: [T],
+) -> T {
+  var from = start
+  var resistance: T = 0.0
+  currents[start] = 1.0
+  loop {
+    (node, current) = (network.nodes[from], replace(edit currents[from], 0.0))
+    resistance += current * current / @totals[from]
+    if node.first_link == node.end_link { return resistance }
+    for link in node.first_link..node.end_link {
+      currents[network.links[link].to] += current * @along_link[link].conductance / @totals[from]
+    }
+
+    from = network.links[node.first_link].to
+  }
 }
