@@ -8,21 +8,22 @@ import ./network { Network, residuals }
 import ./nodes { Numbering, Role }
 import ./scores { Meet }
 
-// Everything is in standard units, in which a score is `(remainder - center) / unit`. The network
-// has a node for each routine and each judge, and a resistor for each score.
+// Apart from the baselines, everything is in standard units, in which a score is
+// `(remainder - center) / unit`.
 pub type AdditiveFit {
   pub readonly baselines: Baselines,
   pub readonly center: F64,
   pub readonly unit: F64,
   pub readonly score_count: Size,
-  pub readonly numbering: Numbering,
   pub readonly routine_events: List<Size>,
-  // how many more levels routines add to those of events and judges
-  pub readonly routine_freedom: Int,
+  pub readonly numbering: Numbering,
+  // a node for each routine and each judge, and a resistor for each score
   pub readonly network: Network,
-  // if there are several, each has a hub joined to its routines
+  // the same with a node for each event too, if there are several
   pub readonly with_events: Network?,
-  pub readonly levels: List<F64>,
+  pub readonly levels: List<F64>,      // for each node of `network`
+  pub readonly routine_freedom: Int,   // how many levels routines add to what events and judges fit
+  pub readonly residual_freedom: Int,  // how many more scores there are than the levels can match
   pub readonly rounding: F64,          // scores that differ by no more than this count as equal
   pub readonly residual_squares: F64,  // exactly 0 if all that's left over is rounding
 }
@@ -31,6 +32,47 @@ pub fn AdditiveFit.new(meet: Meet) -> AdditiveFit {
   require not meet.scores.is_empty()
 
   baselines = Baselines(meet)
+  Standardized { center, unit, values, largest } = standardized(baselines)
+
+  numbering = Numbering(meet.routine_count, meet.judge_count)
+  ends: List<(Size, Size)> =
+    meet.scores.map(score => (score.assignment.routine, numbering.of_judge(score.assignment.judge)))
+  network = Network(numbering.count_without_events, ends)
+  fitted = network.least_squares(ends, values)
+
+  // The leftover is measured before the levels are anchored. That can move a level by all the
+  // rounding along a chain of events, which isn't noise.
+  rounding = rounding_of(largest, fitted)
+  residual_squares = squares_unless_rounding(residuals(values, ends, fitted), rounding)
+  routine_freedom = routine_freedom_of(meet, baselines, network)
+  levels = anchored(fitted, network.groups(), numbering, routine_freedom)
+
+  routine_events = routine_events_of(meet)
+  with_events = network_with_events(numbering, ends, routine_events, meet.event_count())
+  AdditiveFit {
+    baselines,
+    center,
+    unit,
+    score_count: values.size,
+    routine_events,
+    numbering,
+    residual_freedom: values.size - levels.size + network.group_count(),
+    network,
+    with_events,
+    levels,
+    routine_freedom,
+    rounding,
+    residual_squares,
+  }
+}
+
+pub fn AdditiveFit.event_count(self) -> Size { @baselines.by_event.size }
+
+// `values` has each score in standard units, and `largest` is the size, in those units, of the
+// largest number that was rounded on the way to them.
+data Standardized { center: F64, unit: F64, values: List<F64>, largest: F64 }
+
+fn standardized(baselines: Baselines) -> Standardized {
   var low = F64.infinity(), high = -F64.infinity()
   for remainder in baselines.remainders {
     (low, high) = (min(low, remainder), max(high, remainder))
@@ -38,57 +80,53 @@ pub fn AdditiveFit.new(meet: Meet) -> AdditiveFit {
 
   center = (low + high) / 2.0
   unit = 1.0.ldexp((high - low).frexp().1)  // Dividing by a power of two is exact.
-
-  numbering = Numbering(meet.routine_count, meet.judge_count)
-  ends: List<(Size, Size)> =
-    meet.scores.map(score => (score.assignment.routine, numbering.of_judge(score.assignment.judge)))
-  network = Network(numbering.count_without_events, ends)
-  values = baselines.remainders.map(remainder => (remainder - center) / unit)
-  routine_freedom = meet.routine_count
-    - network.group_count()
-    - meet.event_count()
-    + Set.of(baselines.circuits).size
-  fitted = network.least_squares(ends, values)
-  levels = anchored(fitted, network.groups(), numbering, routine_freedom)
-
-  // A decimal such as 9.1 isn't exactly a float, so scores that add up on paper miss by this much.
-  var largest = max(baselines.largest, max(low.abs(), high.abs())) / unit
-  for level in fitted { largest = max(largest, level.abs()) }
-  rounding = 4.0 * F64.epsilon() * largest
-
-  // Anchoring can move a level by all the rounding along a chain of events, which isn't noise.
-  leftover = residuals(values, ends, fitted)
-  is_exact = leftover.all(residual => residual.abs() <= rounding)
-
-  var routine_events = List.filled(meet.routine_count, Size(0))
-  for score in meet.scores {
-    routine_events[score.assignment.routine] = score.assignment.event
-  }
-
-  with_events = if meet.event_count() == 1 {
-    none
-  } else {
-    spokes = List.filled_by(
-      meet.routine_count,
-      routine => (Size(routine), numbering.of_event(routine_events[routine])),
-    )
-    Network(numbering.count_without_events + meet.event_count(), ends + spokes, meet.event_count())
-  }
-
-  AdditiveFit {
-    baselines,
+  Standardized {
     center,
     unit,
-    score_count: values.size,
-    numbering,
-    routine_events,
-    routine_freedom,
-    network,
-    with_events,
-    levels,
-    rounding,
-    residual_squares: if is_exact { 0.0 } else { math.exact_dot(leftover, leftover) },
+    values: baselines.remainders.map(remainder => (remainder - center) / unit),
+    largest: max(baselines.largest, max(low.abs(), high.abs())) / unit,
   }
+}
+
+// A decimal such as 9.1 isn't exactly a float, so scores that add up on paper miss by this much.
+fn rounding_of(largest_score: F64, levels: [F64]) -> F64 {
+  var largest = largest_score
+  for level in levels { largest = max(largest, level.abs()) }
+  4.0 * F64.epsilon() * largest
+}
+
+// Returns the leftover's sum of squares, or exactly 0 if it's all rounding.
+fn squares_unless_rounding(leftover: [F64], rounding: F64) -> F64 {
+  is_exact = leftover.all(residual => residual.abs() <= rounding)
+  if is_exact { 0.0 } else { math.exact_dot(leftover, leftover) }
+}
+
+// Beside the judges, routines fit one level each, less one for each group. Events would fit one
+// each, less one for each circuit.
+fn routine_freedom_of(meet: Meet, baselines: Baselines, network: Network) -> Int {
+  event_freedom = meet.event_count() - Set.of(baselines.circuits).size
+  meet.routine_count - network.group_count() - event_freedom
+}
+
+fn routine_events_of(meet: Meet) -> List<Size> {
+  var events = List.filled(meet.routine_count, Size(0))
+  for score in meet.scores { events[score.assignment.routine] = score.assignment.event }
+  events
+}
+
+// Each event is a hub, with a spoke to each of its routines. A single event doesn't need one.
+fn network_with_events(
+  numbering: Numbering,
+  ends: [(Size, Size)],
+  routine_events: [Size],
+  event_count: Size,
+) -> Network? {
+  if event_count == 1 { return none }
+  spokes = List.filled_by(
+    routine_events.size,
+    routine => (Size(routine), numbering.of_event(routine_events[routine])),
+  )
+  Network(numbering.count_without_events + event_count, ends + spokes, event_count)
 }
 
 // Adding a constant to all of a group's levels changes no fitted score. If the judges' levels are
@@ -122,11 +160,4 @@ fn relative_to(levels: [F64], groups: [Size], numbering: Numbering, role: Role) 
   }
 
   List.filled_by(levels.size, node => levels[node] - anchors[groups[node]])
-}
-
-pub fn AdditiveFit.event_count(self) -> Size { @baselines.levels.size }
-
-// The degrees of freedom of the leftover: how many more scores there are than the levels can match.
-pub fn AdditiveFit.residual_freedom(self) -> Int {
-  @score_count - @levels.size + @network.group_count()
 }

@@ -5,7 +5,7 @@ import ./scores
 test "a full panel leaves the residual of a two-way analysis of variance" {
   fit = AdditiveFit(meet_of("A1=9 B1=8 A2=7 B2=4 A3=5 B3=3"))
   expect (fit.residual_squares * fit.unit * fit.unit).is_near(1.0, 1e-12)
-  expect fit.residual_freedom() == 2
+  expect fit.residual_freedom == 2
 }
 
 test "decimals that add up on paper leave nothing" {
@@ -30,7 +30,7 @@ test "no level could fit its scores better" (first: Row, rest: List<Row>) {
   }
 
   expect pull.all(total => total.abs() < 1e-9)
-  expect fit.residual_freedom() > 0 or fit.residual_squares == 0.0
+  expect fit.residual_freedom > 0 or fit.residual_squares == 0.0
 }
 
 test "decimals that add up on paper leave nothing, however far apart the events are" {

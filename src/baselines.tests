@@ -20,7 +20,10 @@ test "if events and judges decide the scores, what remains depends only on the j
 
   found = Baselines(meet)
   for i, score in meet.scores {
-    expect (found.levels[score.assignment.event] + found.remainders[i]).is_near(score.points, 1e-13)
+    expect (found.by_event[score.assignment.event] + found.remainders[i]).is_near(
+      score.points,
+      1e-13,
+    )
     for k, other in meet.scores {
       if other.assignment.judge != score.assignment.judge { continue }
       expect found.remainders[i].is_near(found.remainders[k], 1e-13)

@@ -127,7 +127,7 @@ fn common_points(
 }
 
 // The sample falls into pools, each with its own mean. Routines are pooled by event. Judges are
-// pooled by circuit, and their values are the remainders, which leave out the events' levels.
+// pooled by circuit, and their values are the remainders, which leave out the events' baselines.
 fn from_sample(fit: AdditiveFit, source: Source, sample: [Draw]) -> Estimate {
   pool_of = List.filled_by(fit.event_count(), event => if source is :judge {
     fit.baselines.circuits[event]
@@ -153,7 +153,7 @@ fn from_sample(fit: AdditiveFit, source: Source, sample: [Draw]) -> Estimate {
     variances,
     means: List.filled_by(pool_of.size, event => {
       var mean = centers.get(pool_of[event]) else panic("every event has a score")
-      if source is :judge { mean.value += fit.baselines.levels[event] }
+      if source is :judge { mean.value += fit.baselines.by_event[event] }
       mean
     }),
     log_likelihood: none,

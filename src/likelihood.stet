@@ -24,13 +24,13 @@ pub data Mean { value: F64, error: F64 }
 // If the scores leave no residual though they could have, the likelihood grows without limit as the
 // noise goes to 0. Then the noise is 0, and the only question is how to split the rest.
 pub fn is_noiseless(fit: AdditiveFit) -> Bool {
-  fit.residual_squares == 0.0 and fit.residual_freedom() > 0
+  fit.residual_squares == 0.0 and fit.residual_freedom > 0
 }
 
 // The number of independent differences between scores that the likelihood covers. The infinite
 // part of a noiseless fit is left out, since it doesn't depend on the other two variances.
 pub fn contrast_count(fit: AdditiveFit) -> Int {
-  fit.score_count - fit.event_count() - if is_noiseless(fit) { fit.residual_freedom() } else { 0 }
+  fit.score_count - fit.event_count() - if is_noiseless(fit) { fit.residual_freedom } else { 0 }
 }
 
 // T is F64, or a dual number to get derivatives too.
@@ -53,7 +53,7 @@ pub fn means(fit: AdditiveFit, split: Split) -> List<Mean> {
   branches = reduce(fit, conductances_of(split), needs_means: true).means
   factor = evaluate(fit, split).factor
   List.filled_by(branches.size, event => Mean {
-    value: fit.baselines.levels[event] + (fit.center + fit.unit * branches[event].voltage),
+    value: fit.baselines.by_event[event] + (fit.center + fit.unit * branches[event].voltage),
     error: fit.unit * (factor / branches[event].conductance).sqrt(),
   })
 }

@@ -176,7 +176,7 @@ fn least_squares_split(fit: AdditiveFit) -> Split {
   [
     sample_variance(fit.numbering.routines_in(fit.levels)),
     sample_variance(fit.numbering.judges_in(fit.levels)),
-    fit.residual_squares / F64(fit.residual_freedom()),
+    fit.residual_squares / F64(fit.residual_freedom),
   ]
 }
 
