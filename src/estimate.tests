@@ -1,4 +1,6 @@
+import math
 import random
+import ./formula { AmbiguousScores }
 import ./meets { Entry, Row, meet_from, meet_of, season_from }
 import ./textbook
 

@@ -7,6 +7,7 @@ import io
 import system
 import unicode
 import ./estimate { Estimate }
+import ./formula
 import ./report
 import ./scores { Meet }
 import ./search
@@ -85,7 +86,7 @@ fn fit(meet: Meet, max_iterations: Iterations) -> Estimate {
   estimate.estimate(meet, max_iterations) catch e {
     match e {
       separation.Refusal(reason) => fail refused(reason.explanation())
-      estimate.AmbiguousScores(_) => fail refused(
+      formula.AmbiguousScores(_) => fail refused(
         (if meet.event_count() > 1 { "apart from the event means, " } else { "" })
           + "the scores differ only between groups that "
           + "share no judge and no routine, so either could be the cause. Have some judges score "

@@ -19,6 +19,10 @@ test "equal scores have three boundary estimates, and no shares" {
   expect page.contains("Mean score: 9.1 The fit is exact")
 }
 
+test "scores that are all written as -0 have a mean of 0" {
+  expect report_of("A1=-0 B1=-0 A2=-0").contains("Mean score: 0 The fit is exact")
+}
+
 test "a tiny standard error isn't shown as 0" {
   page = report_of("A1=1.09e-100 B1=1.08e-100 A2=1.07e-100 B2=1.04e-100 A3=1.05e-100 B3=1.03e-100")
   expect page.contains("Mean score: 1.0600e-100 (standard error 1.63e-102)")

@@ -6,6 +6,7 @@ import math
 import ./additive { AdditiveFit }
 import ./descent { Point }
 import ./likelihood { Split }
+import ./samples
 
 // The grid's ratios run from 1e-4 to 1e4, in half decades. A descent can go beyond them.
 const grid_ratios: List<F64> = List.filled_by(17, i => 10.0.pow(F64(i - 8) / 2.0))
@@ -174,23 +175,8 @@ fn promising(fit: AdditiveFit, grid: [List<Split>]) -> List<Split> {
 // If there's very little noise, the best split is near this one, and may be far off the grid.
 fn least_squares_split(fit: AdditiveFit) -> Split {
   [
-    sample_variance(fit.numbering.routines_in(fit.levels)),
-    sample_variance(fit.numbering.judges_in(fit.levels)),
+    samples.variance(fit.numbering.routines_in(fit.levels)),
+    samples.variance(fit.numbering.judges_in(fit.levels)),
     fit.residual_squares / F64(fit.residual_freedom),
   ]
-}
-
-fn sample_variance(values: [F64]) -> F64 { pooled_variance([copy values]) }
-
-// The variance that some samples share, though each has its own mean.
-pub fn pooled_variance(samples: [List<F64>]) -> F64 {
-  require samples.any(values => values.size >= 2)
-
-  var squares = 0.0
-  for values in samples {
-    mean = math.exact_sum(values) / F64(values.size)
-    squares += math.sum_of(values, value => (value - mean) * (value - mean))
-  }
-
-  squares / F64(samples.sum(values => values.size - 1))
 }
