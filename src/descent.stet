@@ -159,10 +159,10 @@ fn revived(fit: AdditiveFit, from: Point) -> Point? {
   var best = from
   for source in 0..3 {
     if from.split[source] > 0.0 { continue }
-    if source == Int(likelihood.Source.noise) and likelihood.is_noiseless(fit) { continue }
-
     var split = from.split
     split[source] = largest
+    if not likelihood.allows(fit, split) { continue }
+
     while split[source] > 1e-7 * smallest / F64(fit.score_count) {
       point = point_at(fit, split)
       if point.deviance < best.deviance { best = point }

@@ -22,9 +22,14 @@ pub data Evaluation<T> { deviance: T, factor: T }
 pub data Mean { value: F64, error: F64 }
 
 // If the scores leave no residual though they could have, the likelihood grows without limit as the
-// noise goes to 0. Then the noise is 0, and the only question is how to split the rest.
+// noise goes to 0. Then the only question is how to split the rest.
 pub fn is_noiseless(fit: AdditiveFit) -> Bool {
   fit.residual_squares == 0.0 and fit.residual_freedom > 0
+}
+
+// May the search try this split? A noiseless fit keeps its noise at 0.
+pub fn allows(fit: AdditiveFit, split: Split) -> Bool {
+  split[Int(Source.noise)] == 0.0 or not is_noiseless(fit)
 }
 
 // The number of independent differences between scores that the likelihood covers. The infinite

@@ -105,12 +105,8 @@ fn shares(split: Split) -> Split {
 }
 
 fn starts(fit: AdditiveFit) -> List<Split> {
-  var found = List<Split>()
-  if not likelihood.is_noiseless(fit) {
-    ratios = [0.0] + grid_ratios
-    found += promising(fit, ratios.map(routine => ratios.map(judge => [routine, judge, 1.0])))
-  }
-
+  ratios = [0.0] + grid_ratios
+  var found = promising(fit, ratios.map(routine => ratios.map(judge => [routine, judge, 1.0])))
   if fit.residual_squares == 0.0 {
     found += promising(fit, [grid_ratios.map(routine => [routine, 1.0, 0.0])])
   } else {
@@ -128,7 +124,6 @@ fn starts_beside(fit: AdditiveFit, peak: Split) -> List<Split> {
   for (one, other) in [(0, 1), (0, 2), (1, 2)] {
     sum = peak[one] + peak[other]
     if sum == 0.0 { continue }
-    if other == Int(likelihood.Source.noise) and likelihood.is_noiseless(fit) { continue }
 
     var line = line_ratios.map(ratio => {
       var split = peak
@@ -150,13 +145,15 @@ fn starts_beside(fit: AdditiveFit, peak: Split) -> List<Split> {
 // a split inside may beat those next to it. So this scans the splits with no routine variance by
 // themselves, and those with no judge variance. `starts` has done so for those with no noise.
 fn starts_on_boundary(fit: AdditiveFit) -> List<Split> {
-  if likelihood.is_noiseless(fit) { return [] }
   promising(fit, [grid_ratios.map(judge => [0.0, judge, 1.0])])
     + promising(fit, [grid_ratios.map(routine => [routine, 0.0, 1.0])])
 }
 
-// Returns the splits that no neighbor in the grid beats, and those that are nearly its best.
+// Returns the splits that no neighbor in the grid beats, and those that are nearly its best. A grid
+// isn't scanned at all if it has a split that the fit doesn't allow.
 fn promising(fit: AdditiveFit, grid: [List<Split>]) -> List<Split> {
+  if not grid.all(row => row.all(split => likelihood.allows(fit, split))) { return [] }
+
   deviances = grid.map(row => row.map(split => descent.point_at(fit, split).deviance))
   lowest = deviances.flat_map(row => row).min_by(each => each) else panic("a grid isn't empty")
   var found = List<Split>()

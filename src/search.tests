@@ -88,6 +88,12 @@ test "blaming any one source first never leads to a higher peak than the search 
   }
 }
 
+test "if the scores have no noise, no start has any" {
+  fit = AdditiveFit(meet_of("A1=9 B1=8 A2=7 B2=6"))
+  tried = starts(fit) + starts_beside(fit, [2.0, 0.5, 0.0]) + starts_on_boundary(fit)
+  expect not tried.is_empty() and tried.all(split => split[2] == 0.0)
+}
+
 test "a flat ridge of best fits is reported as a tie" {
   expect best_split(AdditiveFit(meet_of("A3=1 B5=1 A2=3 A5=2")), 200).rival is not none
 
