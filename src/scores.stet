@@ -75,15 +75,18 @@ pub fn parse(text: Str, event_heading: Str? = none) -> Meet {
   }
 
   // The claims on `read_header` and `read_scores` say what's in those scores.
-  claim before read_scores(_, layout) { last read_header(_, _, event_heading) returned layout }
+  claim before read_scores(_, layout, _) {
+    last read_header(_, _, event_heading, _) returned layout
+  }
+
   claim if succeeds {
     any read_scores returned meet { identical(result, meet) }
   }
 
   separator = separator_of(text)
-  var rows = csv.reader(text, separator)
-  layout = read_header(edit rows, separator, event_heading)
-  read_scores(edit rows, layout)
+  var rows = csv.reader(text, separator), doubtful_lines = List<Size>()
+  layout = read_header(edit rows, separator, event_heading, edit doubtful_lines)
+  read_scores(edit rows, layout, doubtful_lines)
 }
 
 const separators: List<csv.Separator> = [',', ';', '\t', '|']
@@ -91,8 +94,8 @@ const separators: List<csv.Separator> = [',', ';', '\t', '|']
 // The separator is the one that gives a good header. If none does, a guess serves to say why.
 fn separator_of(text: Str) -> csv.Separator {
   for separator in separators {
-    var rows = csv.reader(text, separator)
-    _ = read_header(edit rows, separator, none) catch _ { continue }
+    var rows = csv.reader(text, separator), doubtful_lines = List<Size>()
+    _ = read_header(edit rows, separator, none, edit doubtful_lines) catch _ { continue }
     return separator
   }
 
@@ -109,7 +112,12 @@ data Layout {
   separator: csv.Separator,
 }
 
-fn read_header(edit rows: csv.Reader, separator: csv.Separator, event_heading: Str?) -> Layout {
+fn read_header(
+  edit rows: csv.Reader,
+  separator: csv.Separator,
+  event_heading: Str?,
+  edit doubtful_lines: List<Size>,
+) -> Layout {
   proved require rows.separator_byte() == separator and not rows.is_exact()
   spec filled = filled_rows((old rows).remaining(), separator)
   claim rows.separator_byte() == separator and not rows.is_exact()
@@ -146,10 +154,8 @@ fn read_header(edit rows: csv.Reader, separator: csv.Separator, event_heading: S
     separator,
   }
 
-  if has_ditto_pair(rows.row, separator) or lines_with_scores(rows.row, layout) > 0 {
-    fail BadLine { line: rows.line, problem: :joined_rows }
-  }
-
+  // A header holds no score, so any line of it that reads as one is a row that was swallowed.
+  check_quotes(rows, layout, own_scores: 0, edit doubtful_lines)
   layout
 }
 
@@ -204,7 +210,7 @@ spec fn has_problem(cells: [Text], layout: Layout, problem: Problem) -> Bool {
   }
 }
 
-fn read_scores(edit rows: csv.Reader, layout: Layout) -> Meet {
+fn read_scores(edit rows: csv.Reader, layout: Layout, take doubtful_lines: List<Size>) -> Meet {
   proved require rows.separator_byte() == layout.separator and not rows.is_exact()
   spec filled = filled_rows((old rows).remaining(), layout.separator)
   claim if succeeds { result.scores.size == filled.size }
@@ -244,10 +250,6 @@ fn read_scores(edit rows: csv.Reader, layout: Layout) -> Meet {
   var judges = Numbers(), routines = Numbers(), events = Numbers()
   var scores = List<Score>(), event_names = List<Text>()
 
-  // The reader is still on the header.
-  var doubtful_lines = List<Size>()
-  if could_hide_rows(rows.row, layout.separator) { doubtful_lines.push(rows.line) }
-
   while next_filled_row(edit rows) {
     invariant rows.separator_byte() == layout.separator and not rows.is_exact()
     invariant filled[scores.size..] == filled_rows(rows.remaining(), layout.separator)
@@ -275,13 +277,7 @@ fn read_scores(edit rows: csv.Reader, layout: Layout) -> Meet {
 
     line = rows.line
     if rows.row.size != layout.width { fail csv.ParseError { line, kind: :wrong_cell_count } }
-    if could_hide_rows(rows.row, layout.separator) {
-      if has_ditto_pair(rows.row, layout.separator) or lines_with_scores(rows.row, layout) > 1 {
-        fail BadLine { line, problem: :joined_rows }
-      }
-
-      doubtful_lines.push(line)
-    }
+    check_quotes(rows, layout, own_scores: 1, edit doubtful_lines)
 
     if is_ditto_mark(rows.row[layout.judge]) or is_ditto_mark(rows.row[layout.routine]) {
       fail BadLine { line, problem: :ditto_mark }
@@ -359,29 +355,39 @@ fn find_event_column(rows: csv.Reader, heading: Str) -> Size {
   }
 }
 
-// Two stray quotes, such as ditto marks, make one valid cell of everything between them, and the
-// scores there would be lost. Such a cell has a line break and a separator, but so may a long note.
-fn could_hide_rows(cells: [Text], separator: csv.Separator) -> Bool {
-  cells.any(cell => cell.has('\n') and cell.has(separator))
+// Two stray quotes make one valid cell of everything between them, and the scores there would be
+// lost. This refuses the row if that has plainly happened, and adds its line to `doubtful_lines` if
+// it may have. `own_scores` is how many scores the row should hold.
+fn check_quotes(
+  rows: csv.Reader,
+  layout: Layout,
+  own_scores: Size,
+  edit doubtful_lines: List<Size>,
+) {
+  suspects = rows.row.filter(cell => could_hide_rows(cell, layout.separator))
+  if suspects.is_empty() { return }
+
+  is_joined = suspects.any(cell => is_between_lone_quotes(cell, layout.separator))
+    or lines_with_scores(rows.row, layout) > own_scores
+  if is_joined { fail BadLine { line: rows.line, problem: :joined_rows } }
+  doubtful_lines.push(rows.line)
 }
 
-// A ditto mark is a whole cell, so the text between two of them starts and ends at a cell's edge.
-fn has_ditto_pair(cells: [Text], separator: csv.Separator) -> Bool {
+// A cell that hides rows has a line break and a separator, but so may a long note.
+fn could_hide_rows(cell: Str, separator: csv.Separator) -> Bool {
+  cell.has('\n') and cell.has(separator)
+}
+
+// If each quote was meant as a whole cell, the text between them starts and ends at a cell's edge.
+fn is_between_lone_quotes(cell: Str, separator: csv.Separator) -> Bool {
   edges: [u8; 3] = [separator, '\r', '\n']
-  cells.any(cell => {
-    inside = cell.trim_chars(" ").bytes
-    inside.has('\n')
-      and inside.has(separator)
-      and edges.has(inside[0])
-      and edges.has(inside[inside.size - 1])
-  })
+  inside = cell.trim_chars(" ").bytes
+  [inside.first(), inside.last()].all(end => end is some(byte) and edges.has(byte))
 }
 
-// If a row has several lines, this counts those that read as a whole row with a score. With a long
-// name or note, that's at most one.
+// Counts the lines of a row that would each read as a whole row with a score. A long name or note
+// adds none to the row's own.
 fn lines_with_scores(cells: [Text], layout: Layout) -> Size {
-  if not cells.any(cell => cell.has('\n')) { return 0 }
-
   between = "{Char(layout.separator)}"
   unquoted = cells.map(cell => if cell.has('\n') { copy cell } else { cell.replace(between, "") })
   unquoted.join(between).lines().count(line => {

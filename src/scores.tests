@@ -109,7 +109,7 @@ test "stray quotes can't hide a row" {
   }
 }
 
-test "nor can ditto marks, in rows that are too short, too long or unscored" {
+test "lone quotes can't hide a row, even one that's too short, too long or unscored" {
   rows = each(
     "\",beam,8\n\",floor,7,",
     "\",beam,8,fell, twice\n\",floor,7,",
