@@ -190,6 +190,10 @@ spec fn has_names(cells: [List<u8>], layout: Layout) -> Bool {
     and if layout.event is some(column) { has_letter_or_numeral(cells, column) }
 }
 
+spec fn is_ditto_mark(cell: Str) -> Bool {
+  not cell.chars.any(is_letter_or_numeral) and not unicode.name_key(cell).is_empty()
+}
+
 spec fn has_problem(cells: [Text], layout: Layout, problem: Problem) -> Bool {
   match problem {
     :not_utf8 | :bad_header => false
@@ -279,27 +283,19 @@ fn read_scores(edit rows: csv.Reader, layout: Layout, take doubtful_lines: List<
     if rows.row.size != layout.width { fail csv.ParseError { line, kind: :wrong_cell_count } }
     check_quotes(rows, layout, own_scores: 1, edit doubtful_lines)
 
-    if is_ditto_mark(rows.row[layout.judge]) or is_ditto_mark(rows.row[layout.routine]) {
-      fail BadLine { line, problem: :ditto_mark }
-    }
-
-    judge = number_of(edit judges, rows.row[layout.judge])
-      else fail BadLine { line, problem: :no_judge }
-
-    var event: Size = 0
-    if layout.event is some(column) {
-      name = rows.row[column]
-      if is_ditto_mark(name) { fail BadLine { line, problem: :ditto_mark } }
-      event = number_of(edit events, name) else fail BadLine { line, problem: :no_event }
-      if event == event_names.size { event_names.push(unicode.trim(name)) }
-    }
-
-    routine = number_of(edit routines, rows.row[layout.routine], event)
-      else fail BadLine { line, problem: :no_routine }
+    names = read_names(rows.row, layout) catch problem { fail BadLine { line, problem } }
     points = parse_points(rows.row[layout.score], layout.separator) catch problem {
       fail BadLine { line, problem }
     }
 
+    var event: Size = 0
+    if names.event is some(name) {
+      event = number_of(edit events, name.key)
+      if event == event_names.size { event_names.push(unicode.trim(name.written)) }
+    }
+
+    judge = number_of(edit judges, names.judge.key)
+    routine = number_of(edit routines, names.routine.key, event)
     scores.push(Score { assignment: Assignment { judge, routine, event }, points, line })
   }
 
@@ -358,15 +354,15 @@ fn find_event_column(rows: csv.Reader, heading: Str) -> Size {
 // Two stray quotes make one valid cell of everything between them, and the scores there would be
 // lost. This refuses the row if that has plainly happened, and adds its line to `doubtful_lines` if
 // it may have. `own_scores` is how many scores the row should hold.
-fn check_quotes(
+inline fn check_quotes(
   rows: csv.Reader,
   layout: Layout,
   own_scores: Size,
   edit doubtful_lines: List<Size>,
 ) {
-  suspects = rows.row.filter(cell => could_hide_rows(cell, layout.separator))
-  if suspects.is_empty() { return }
+  if not rows.row.any(cell => could_hide_rows(cell, layout.separator)) { return }
 
+  suspects = rows.row.filter(cell => could_hide_rows(cell, layout.separator))
   is_joined = suspects.any(cell => is_between_lone_quotes(cell, layout.separator))
     or lines_with_scores(rows.row, layout) > own_scores
   if is_joined { fail BadLine { line: rows.line, problem: :joined_rows } }
@@ -398,9 +394,41 @@ fn lines_with_scores(cells: [Text], layout: Layout) -> Size {
   })
 }
 
-// There are too many ways to write one to list, so it's any cell that's neither a name nor blank.
-fn is_ditto_mark(cell: Str) -> Bool {
-  not cell.chars.any(is_letter_or_numeral) and not unicode.name_key(cell).is_empty()
+// A cell that should hold a name. Two names are the same if their keys are.
+data Name { written: Str, key: Text }
+
+fn Name.new(cell: Str) -> Name { Name { written: cell, key: unicode.name_key(cell) } }
+
+type NameKind = proper | blank | ditto_mark
+
+// There are too many ways to write a ditto mark to list, so it's whatever is left.
+fn Name.kind(self) -> NameKind {
+  if @key.is_empty() { return :blank }
+  if @written.chars.any(is_letter_or_numeral) { :proper } else { :ditto_mark }
+}
+
+data Names { judge: Name, routine: Name, event: Name? }
+
+// Fails unless each of the row's names is a proper one.
+fn read_names(cells: [Text], layout: Layout) -> Names {
+  (judge, routine) = (Name(cells[layout.judge]), Name(cells[layout.routine]))
+  event: Name? = if layout.event is some(column) { Name(cells[column]) } else { none }
+  if first_problem(judge.kind(), routine.kind(), event?.kind() else :proper) is some(problem) {
+    fail problem
+  }
+
+  Names { judge, routine, event }
+}
+
+// If several names are wrong, the order of these lines decides which one is told.
+table first_problem(judge: NameKind, routine: NameKind, event: NameKind) -> Problem? {
+  :ditto_mark | _           | _           => :ditto_mark
+  _           | :ditto_mark | _           => :ditto_mark
+  :blank      | _           | _           => :no_judge
+  _           | _           | :ditto_mark => :ditto_mark
+  _           | _           | :blank      => :no_event
+  _           | :blank      | _           => :no_routine
+  :proper     | :proper     | :proper     => none
 }
 
 fn is_letter_or_numeral(char: Char) -> Bool {
@@ -418,12 +446,10 @@ spec fn is_numbering(numbers: Numbers) -> Bool {
   }
 }
 
-// Gives a new name the next number. Returns none for a blank name.
-fn number_of(edit numbers: Numbers, name: Str, scope: Size = 0) -> Size? {
+// Gives a new name the next number.
+fn number_of(edit numbers: Numbers, take key: Text, scope: Size = 0) -> Size {
   claim if is_numbering(old numbers) { is_numbering(numbers) }
 
-  key = unicode.name_key(name)
-  if key.is_empty() { return none }
   next = numbers.size
   numbers.get_or_insert((scope, key), next)
 }

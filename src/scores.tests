@@ -146,9 +146,9 @@ test "a name in another encoding is refused with its line" {
   expect decode(input) fails BadLine { line: 4, problem: :not_utf8 }
 }
 
-type Name = Int where 0 <= it <= 3
+type Few = Int where 0 <= it <= 3
 
-test "every row that's written is read back" (rows: List<(Name, Name, i16)>) {
+test "every row that's written is read back" (rows: List<(Few, Few, i16)>) {
   var text = "judge,routine,score\n"
   for (judge, routine, points) in rows { text.add("J{judge},R{routine},{points}\n") }
 
@@ -162,7 +162,7 @@ test "every row that's written is read back" (rows: List<(Name, Name, i16)>) {
   }
 }
 
-type Line = score(judge: Name, routine: Name, points: i8) | empty | separators | unscored | unnamed
+type Line = score(judge: Few, routine: Few, points: i8) | empty | separators | unscored | unnamed
 
 test "every score is counted on its line, or the first wrong line is named" (lines: List<Line>) {
   (between, ending) = each((",", "\n"), (";", "\r\n"), ("\t", "\n"), ("|", "\n"))
@@ -268,7 +268,7 @@ test "a blank or a ditto mark in place of an event is refused with its line" {
   expect parse(text, "event") fails BadLine { line: 3, problem }
 }
 
-test "every row's event is read back" (rows: List<(Name, Name)>) {
+test "every row's event is read back" (rows: List<(Few, Few)>) {
   var text = "event,judge,routine,score\n"
   for (event, routine) in rows { text.add("E{event},Ann,R{routine},9\n") }
 
