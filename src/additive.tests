@@ -1,9 +1,9 @@
 import random
-import ./meets { Row, long_chain, meet_from, meet_of }
+import ./meets { Row, full_panel, long_chain, meet_from, meet_of }
 import ./scores
 
 test "a full panel leaves the residual of a two-way analysis of variance" {
-  fit = AdditiveFit(meet_of("A1=9 B1=8 A2=7 B2=4 A3=5 B3=3"))
+  fit = AdditiveFit(meet_of(full_panel))
   expect (fit.residual_squares * fit.unit * fit.unit).is_near(1.0, 1e-12)
   expect fit.residual_freedom == 2
 }
@@ -39,7 +39,7 @@ test "decimals that add up on paper leave nothing, however far apart the events 
 }
 
 test "a huge score in an event of its own doesn't make the others' noise look like rounding" {
-  fit = AdditiveFit(meet_of("A1=1e100 | A1=9 B1=8 A2=7 B2=4 A3=5 B3=3"))
+  fit = AdditiveFit(meet_of("A1=1e100 | {full_panel}"))
   expect (fit.residual_squares * fit.unit * fit.unit).is_near(1.0, 1e-12)
 }
 

@@ -1,12 +1,7 @@
-import ./meets { Row, meet_from, meet_of }
+import ./meets { Row, Weight, full_panel, full_panel_split, meet_from, meet_of, split_from }
 import ./textbook
 import ./estimate
 import ./search
-
-// The mean squares are 10.5 for routines, 6 for judges and 0.5 for noise, so the variances are
-// (10.5 - 0.5) / 2, (6 - 0.5) / 3 and 0.5.
-const full_panel = "A1=9 B1=8 A2=7 B2=4 A3=5 B3=3"
-const full_panel_split = [5.0, 5.5 / 3.0, 0.5]
 
 // Both judges have the same mean.
 const even_judges = "A1=9 B1=8 A2=6 B2=7 A3=3 B3=3"
@@ -75,13 +70,6 @@ test "the convergence test rejects a 0 in place of a tiny variance, or of the no
   expect not is_converged(noisy, point_at(noisy, [1.0, 1.0, 0.0]))
 }
 
-table Weight | value: F64 {
-  zero       | 0.0
-  small      | 0.003
-  one        | 1.0
-  large      | 70.0
-}
-
 // The claims about convergence all rest on `is_converged`, so the textbook's formula judges it
 // here.
 test "a descent that converges has no better split beside it" (
@@ -91,7 +79,7 @@ test "a descent that converges has no better split beside it" (
 ) {
   meet = meet_from(first[..] + rest.first_items(6))
   fit = AdditiveFit(meet)
-  start = [weights[0].value, weights[1].value, weights[2].value]
+  start = split_from(weights)
   if textbook.evaluate(meet, start[0], start[1], start[2]) is none { return }
 
   // The search is only given meets that have a best fit.

@@ -1,7 +1,9 @@
 import math
 import random
 import ./formula { AmbiguousScores }
-import ./meets { Entry, Row, meet_from, meet_of, season_from }
+import ./meets {
+  Entry, Row, full_panel, full_panel_as, full_panel_split, meet_from, meet_of, season_from,
+}
 import ./textbook
 
 fn estimate_of(words: Str) -> Estimate { estimate(meet_of(words), 200) }
@@ -12,16 +14,15 @@ fn Estimate.is_close_to(self, expected: [F64; 3]) -> Bool {
 }
 
 test "a full panel gives the analysis of variance's estimates" {
-  found = estimate_of("A1=9 B1=8 A2=7 B2=4 A3=5 B3=3")
-  expect found.is_close_to([5.0, 5.5 / 3.0, 0.5])
+  found = estimate_of(full_panel)
+  expect found.is_close_to(full_panel_split)
   expect found.means[0].value.is_near(6.0, 1e-9)
   expect found.means[0].error.is_near((5.0 / 3.0 + 5.5 / 6.0 + 0.5 / 6.0).sqrt(), 1e-6)
 }
 
 test "the scores' unit and origin don't matter" {
   (unit, origin) = each((1e-90, 0.0), (1e90, 0.0), (1.0, 1e12), (-0.1, 10.0))
-  rows = [("A1", 9.0), ("B1", 8.0), ("A2", 7.0), ("B2", 4.0), ("A3", 5.0), ("B3", 3.0)]
-  found = estimate_of(rows.map(row => "{row.0}={origin + unit * row.1}").join(" "))
+  found = estimate(full_panel_as(mark => "{origin + unit * F64(mark)}"), 200)
   expect found.is_close_to([5.0 * unit * unit, 5.5 / 3.0 * unit * unit, 0.5 * unit * unit])
 }
 

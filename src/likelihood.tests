@@ -1,13 +1,6 @@
-import ./meets { Entry, Row, meet_from, meet_of, season_from }
+import ./meets { Entry, Row, Weight, meet_from, meet_of, season_from, split_from }
 import ./scores { Meet }
 import ./textbook
-
-table Weight | value: F64 {
-  zero       | 0.0
-  small      | 0.003
-  one        | 1.0
-  large      | 70.0
-}
 
 fn expect_textbook_likelihood(meet: Meet, weights: [Weight; 3]) {
   fit = AdditiveFit(meet)
@@ -20,7 +13,7 @@ fn expect_textbook_likelihood(meet: Meet, weights: [Weight; 3]) {
   // The likelihood is infinite.
   if is_flat or is_noiseless(fit) { return }
 
-  split = [weights[0].value, weights[1].value, weights[2].value]
+  split = split_from(weights)
   found = evaluate(fit, split)
   scale = found.factor * fit.unit * fit.unit
   expected =

@@ -1,4 +1,4 @@
-// Meets for the tests of several modules.
+// Meets and splits for the tests of several modules.
 import random
 import ./scores { Meet }
 
@@ -13,6 +13,33 @@ pub fn meet_of(words: Str) -> Meet {
   scores.parse(text, if words.has('|') { "event" } else { none }) catch _ {
     panic("a test's meet is well formed")
   }
+}
+
+// The mean squares are 10.5 for routines, 6 for judges and 0.5 for noise, so the variances are
+// (10.5 - 0.5) / 2, (6 - 0.5) / 3 and 0.5.
+pub const full_panel = "A1=9 B1=8 A2=7 B2=4 A3=5 B3=3"
+pub const full_panel_split = [5.0, 5.5 / 3.0, 0.5]
+
+// The full panel, with each mark written as `written` says.
+pub fn full_panel_as(written: fn(Int) -> Text) -> Meet {
+  words = full_panel.words().map(word => {
+    mark = word[3..].to_int() else panic("the full panel's marks are whole")
+    "{word[..3]}{written(mark)}"
+  })
+
+  meet_of(words.join(" "))
+}
+
+// The sizes that a generated split's variances can have.
+pub table Weight | value: F64 {
+  zero           | 0.0
+  small          | 0.003
+  one            | 1.0
+  large          | 70.0
+}
+
+pub fn split_from(weights: [Weight; 3]) -> [F64; 3] {
+  [weights[0].value, weights[1].value, weights[2].value]
 }
 
 type Few = Int where 0 <= it <= 3

@@ -1,5 +1,5 @@
 import csv
-import ./meets { Entry, Row, meet_from, meet_of, season_from }
+import ./meets { Entry, Row, full_panel_as, meet_from, meet_of, season_from }
 
 // The report, with its notes unwrapped.
 fn report_of(words: Str) -> Text {
@@ -168,8 +168,7 @@ test "every mix of zeros is shown, marked and explained, at any scale" {
 
 test "the mean reads back to the third digit of its standard error, at any scale" {
   (origin, exponent) = (each(0, -6, 1000, 1_000_000_000), each(-100, -99, -98, -20, 0, 7, 90))
-  marks = [("A1", 9), ("B1", 8), ("A2", 7), ("B2", 4), ("A3", 5), ("B3", 3)]
-  meet = meet_of(marks.map(((cell, mark)) => "{cell}={origin + mark}e{exponent}").join(" "))
+  meet = full_panel_as(mark => "{origin + mark}e{exponent}")
   mean = estimate.estimate(meet, 200).means[0]
   words = mean_text(mean).trim_suffix(")").words().list()
   for (word, value) in [(words[0], mean.value), (words[3], mean.error)] {

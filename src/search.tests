@@ -1,8 +1,8 @@
 import random
-import ./meets { meet_of }
+import ./meets { full_panel, full_panel_split, meet_of }
 
 test "the search fails if it's cut short" {
-  fit = AdditiveFit(meet_of("A1=9 B1=8 A2=7 B2=4 A3=5 B3=3"))
+  fit = AdditiveFit(meet_of(full_panel))
   expect best_split(fit, 1) fails :out_of_iterations
   expect best_split(fit, 200).rival is none
 }
@@ -102,7 +102,7 @@ test "a flat ridge of best fits is reported as a tie" {
 }
 
 test "one descent that stalls fails the search, though the others converge" {
-  fit = AdditiveFit(meet_of("A1=9 B1=8 A2=7 B2=4 A3=5 B3=3"))
+  fit = AdditiveFit(meet_of(full_panel))
   var splits: List<Split> = [[1.0, 1.0, 1.0], [5.0, 2.0, 0.5]]
   expect descend_from_each(fit, splits, 200).size == 2
 
@@ -112,8 +112,8 @@ test "one descent that stalls fails the search, though the others converge" {
 }
 
 test "so does one that runs out of steps" {
-  fit = AdditiveFit(meet_of("A1=9 B1=8 A2=7 B2=4 A3=5 B3=3"))
-  var splits: List<Split> = [[5.0, 5.5 / 3.0, 0.5]]
+  fit = AdditiveFit(meet_of(full_panel))
+  var splits: List<Split> = [full_panel_split]
   expect descend_from_each(fit, splits, 1).size == 1
   splits.insert(each(0, 1), [1.0, 1.0, 1.0])
   expect descend_from_each(fit, splits, 1) fails :out_of_iterations
