@@ -8,6 +8,23 @@ import ./textbook
 
 fn estimate_of(words: Str) -> Estimate { estimate(meet_of(words), 200) }
 
+type Outcome = fitted(Estimate) | inseparable | ambiguous
+
+// A generated meet may be refused. If its search doesn't converge, the test fails.
+fn outcome_of(meet: Meet) -> Outcome {
+  if separation.refusal(meet.assignments()) is not none { return :inseparable }
+  found = estimate(meet, 200) catch AmbiguousScores(_) { return :ambiguous }
+  :fitted(found)
+}
+
+// Returns none if one meet is refused, and then expects the other to be refused in the same way.
+fn estimates_of_both(one: Meet, other: Meet) -> (Estimate, Estimate)? {
+  outcome = outcome_of(one)
+  if outcome is :fitted(found) { return (found, estimate(other, 200)) }
+  expect outcome_of(other) == outcome
+  none
+}
+
 // A 0 has to match exactly.
 fn Estimate.is_close_to(self, expected: [F64; 3]) -> Bool {
   [0, 1, 2].all(source => @variances[source].is_near(expected[source], 1e-6 * expected[source]))
@@ -120,15 +137,13 @@ fn expect_highest_likelihood(meet: Meet, found: Estimate) {
 
 test "no other variances have a higher likelihood" (first: [Row; 4], rest: List<Row>) {
   meet = meet_from(first[..] + rest.first_items(8))
-  if separation.refusal(meet.assignments()) is not none { return }
-  found = estimate(meet, 200) catch AmbiguousScores(_) { return }
+  :fitted(found) = outcome_of(meet) else return
   expect_highest_likelihood(meet, found)
 }
 
 test "nor do they with events" (first: [Entry; 6], rest: List<Entry>) {
   meet = season_from(first[..] + rest.first_items(10))
-  if separation.refusal(meet.assignments()) is not none { return }
-  found = estimate(meet, 200) catch AmbiguousScores(_) { return }
+  :fitted(found) = outcome_of(meet) else return
   expect_highest_likelihood(meet, found)
 }
 
@@ -200,8 +215,7 @@ test "so is one with events" (
 
 // The textbook's formula needs some noise, so it's given a trace of it.
 fn expect_limit_of_textbook(meet: Meet) {
-  if separation.refusal(meet.assignments()) is not none { return }
-  found = estimate(meet, 200) catch AmbiguousScores(_) { return }
+  :fitted(found) = outcome_of(meet) else return
   [routine, judge, noise] = found.variances
   if found.log_likelihood is not none or routine + judge == 0.0 { return }
 
@@ -327,13 +341,7 @@ test "adding to one event's scores moves its mean, and nothing else" (
     if score.assignment.event == moved_event { score.points += amount }
   }
 
-  if separation.refusal(meet.assignments()) is not none { return }
-  before = estimate(meet, 200) catch AmbiguousScores(_) {
-    expect estimate(moved, 200) fails AmbiguousScores {}
-    return
-  }
-
-  after = estimate(moved, 200)
+  (before, after) = estimates_of_both(meet, moved) else return
   expect after.is_close_to([before.variances[0], before.variances[1], before.variances[2]])
   expect (after.rival is none) == (before.rival is none)
   expect (after.log_likelihood else 1e9).is_near(before.log_likelihood else 1e9, 1e-9)
@@ -407,13 +415,7 @@ test "reordering the rows changes no variance, unless splits tie" (
   var entries = first[..] + rest.first_items(10), rng = random.new(seed)
   meet = season_from(entries)
   rng.shuffle(edit entries)
-  if separation.refusal(meet.assignments()) is not none { return }
-  before = estimate(meet, 200) catch AmbiguousScores(_) {
-    expect estimate(season_from(entries), 200) fails AmbiguousScores {}
-    return
-  }
-
-  after = estimate(season_from(entries), 200)
+  (before, after) = estimates_of_both(meet, season_from(entries)) else return
   expect (after.rival is none) == (before.rival is none)
   expect (after.log_likelihood else 1e9).is_near(before.log_likelihood else 1e9, 1e-9)
   if before.rival is not none { return }

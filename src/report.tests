@@ -1,11 +1,12 @@
 import csv
 import ./meets { Entry, Row, full_panel_as, meet_from, meet_of, season_from }
 
-// The report, with its notes unwrapped.
-fn report_of(words: Str) -> Text {
-  meet = meet_of(words)
-  text(meet, estimate.estimate(meet, 200)).words().list().join(" ")
-}
+// Puts a page on one line, with single spaces, so that it doesn't matter where a note wraps.
+fn unwrapped(page: Str) -> Text { page.words().list().join(" ") }
+
+fn report_on(meet: Meet) -> Text { unwrapped(text(meet, estimate.estimate(meet, 200))) }
+
+fn report_of(words: Str) -> Text { report_on(meet_of(words)) }
 
 test "a tiny variance isn't shown as 0, or called a boundary estimate" {
   page = report_of("A1=9 B1=7 A2=3.001 B2=3")
@@ -43,8 +44,7 @@ test "a tie, separate groups and a repeated score are each pointed out" {
 
 // Reads the rows after a small, complete panel, which ends on line 5.
 fn report_after_panel(rows: Str) -> Text {
-  meet = scores.parse("judge,routine,score,note\nA,1,9,\nB,1,8,\nA,2,7,\nB,2,4,\n{rows}")
-  text(meet, estimate.estimate(meet, 200)).words().list().join(" ")
+  report_on(scores.parse("judge,routine,score,note\nA,1,9,\nB,1,8,\nA,2,7,\nB,2,4,\n{rows}"))
 }
 
 test "a note that isn't closed can't take the next score unnoticed" {
@@ -56,13 +56,9 @@ test "each row that could hide others is named, even the header" {
     "judge,routine,score,\"a,\nb\"\nA,1,9,\"a\nb\"\nB,1,8,\nA,2,7,\"fell,\ntwice\"\nB,2,4,\n"
   )
   expect meet.doubtful_lines == [1, 6]
-  expect text(meet, estimate.estimate(meet, 200))
-    .words()
-    .list()
-    .join(" ")
-    .ends_with(
-      "the scores after it weren't counted. Line 1 has such a cell. Line 6 has such a cell."
-    )
+  expect report_on(meet).ends_with(
+    "the scores after it weren't counted. Line 1 has such a cell. Line 6 has such a cell."
+  )
 }
 
 // Every way to put one stray quote in a row that's regular, short, or has a comma too many.
@@ -247,7 +243,6 @@ fn expect_summary_agrees(meet: Meet, found: Estimate) {
   expect given.size == shares.size and (given.is_empty() or given.sum() == 100)
   for at, percent in given { expect F64(percent).is_near(shares[at], 1.0) }
 
-  unwrapped = page.words().list().join(" ")
   for phrase in [
     "routine variance is a boundary estimate",
     "judge variance is a boundary estimate",
@@ -256,6 +251,6 @@ fn expect_summary_agrees(meet: Meet, found: Estimate) {
     "Warning: a different split",
     "Warning: a quoted cell",
   ] {
-    expect line.contains(phrase) == unwrapped.contains(phrase)
+    expect line.contains(phrase) == unwrapped(page).contains(phrase)
   }
 }
