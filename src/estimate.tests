@@ -141,13 +141,16 @@ test "no other variances have a higher likelihood" (first: [Row; 4], rest: List<
   expect_highest_likelihood(meet, found)
 }
 
-test "nor do they with events" (first: [Entry; 6], rest: List<Entry>) {
+test "no other variances have a higher likelihood in a meet with events" (
+  first: [Entry; 6],
+  rest: List<Entry>,
+) {
   meet = season_from(first[..] + rest.first_items(10))
   :fitted(found) = outcome_of(meet) else return
   expect_highest_likelihood(meet, found)
 }
 
-test "nor do they in a meet with uneven panels" {
+test "no other variances have a higher likelihood in a meet with uneven panels" {
   var rng = random.new(each(1, 2, 3)), text = "judge,routine,score\n"
   severities = List.filled_by(7, _ => 0.2 * rng.normal())
   for routine in 0..12 {
@@ -196,7 +199,7 @@ test "an exact fit is the textbook's best as the noise vanishes" (
   expect_limit_of_textbook(meet)
 }
 
-test "so is one with events" (
+test "an exact fit with events is the textbook's best as the noise vanishes" (
   first: [Entry; 6],
   rest: List<Entry>,
   qualities: [Level; 12],

@@ -36,7 +36,11 @@ test "the likelihood and the mean match the textbook's" (
   expect_textbook_likelihood(meet_from(first[..] + rest.first_items(20)), weights)
 }
 
-test "so do they with events" (first: [Entry; 6], rest: List<Entry>, weights: [Weight; 3]) {
+test "with events, the likelihood and the means match the textbook's" (
+  first: [Entry; 6],
+  rest: List<Entry>,
+  weights: [Weight; 3],
+) {
   expect_textbook_likelihood(season_from(first[..] + rest.first_items(20)), weights)
 }
 
@@ -51,7 +55,7 @@ test "the likelihood keeps its digits as any one variance approaches zero" {
   expect evaluate(fit, split).deviance.is_near(at_zero, 1e-12)
 }
 
-test "and as all but the judges' do, where events and judges could give any scores" {
+test "if events and judges match any scores, the likelihood keeps its digits near judges alone" {
   fit = AdditiveFit(
     meet_of("A1=9.1 B1=8.3 C2=7.7 D2=3.1 | A1=4.9 E2=5.3 F2=6.1 | E1=0.7 G2=1.9 H3=2.3")
   )

@@ -26,8 +26,8 @@ test "in a chain of near ties, a point never passes over a fraction that's plain
   expect rounded([10.66658, 20.66667, 68.66675]) == [10, 21, 69]
 }
 
-// The ticket's rule in exact arithmetic, for shares that are in proportion to some whole weights.
-fn by_the_ticket(weights: [Int]) -> List<Int> {
+// The summary's rounding in exact arithmetic, for shares in proportion to some whole weights.
+fn rounded_exactly(weights: [Int]) -> List<Int> {
   total = weights.sum()
   lost = weights.map(weight => 100 * weight % total)
   left = lost.sum() / total
@@ -48,7 +48,7 @@ test "every split of small weights is rounded as exact arithmetic would round it
         weights = [routine, judge, noise]
         if weights.sum() == 0 { continue }
         shares = weights.map(weight => 100.0 * (F64(weight) / F64(weights.sum())))
-        expect rounded([shares[0], shares[1], shares[2]])[..] == by_the_ticket(weights)
+        expect rounded([shares[0], shares[1], shares[2]])[..] == rounded_exactly(weights)
       }
     }
   }

@@ -49,7 +49,7 @@ test "judges who agree to eight digits don't stall the search" {
   expect split[0] > 1e12 * (split[1] + split[2])
 }
 
-test "nor do routines that agree to eight digits" {
+test "routines that agree to eight digits don't stall the search" {
   meet = meet_of(
     "B1=5.07805998443812 B2=5.0780599823415535 A1=5.028836066471943 "
       + "B1=5.0780599944931675 B2=5.078059947740797 A2=5.028836067138715"
@@ -111,7 +111,7 @@ test "one descent that stalls fails the search, though the others converge" {
   expect descend_from_each(fit, splits, 200) fails :stalled
 }
 
-test "so does one that runs out of steps" {
+test "one descent that runs out of steps fails the search, though the others converge" {
   fit = AdditiveFit(meet_of(full_panel))
   var splits: List<Split> = [full_panel_split]
   expect descend_from_each(fit, splits, 1).size == 1
