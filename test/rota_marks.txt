@@ -1,3 +1,8 @@
+# The 2,400 marks of a rota that sparse.py times, in which judges r to r + 3 score routine r. Each
+# line is one of its 200 events, and has three routines in order, with four marks for each.
+#
+# They're stored, and not drawn, because the owner sent this very meet as one that was too slow,
+# along with the summary that it should get. There's no seed to draw it from.
 14.33 13.82 13.77 14.0 12.56 13.08 13.3 13.13 12.99 13.35 13.39 13.19
 13.58 13.7 13.48 13.67 13.69 13.37 13.88 13.49 13.39 13.78 13.38 13.42
 14.59 14.32 14.18 14.21 10.95 11.17 11.18 11.12 13.16 13.55 13.43 13.34

@@ -1,42 +1,15 @@
 #!/usr/bin/env python3
 # Times the built program, $PROGRAM, on large files in which each judge meets only a few others.
-import os
-import random
-import resource
-import subprocess
 from pathlib import Path
 
-rng = random.Random(1)
-by_event = ["--event", "event"]
+from harness import by_event, expect_variances, rng, run, simulate
 
 
-def simulate(seats):
-    effects = {}
-    rows = []
-    for judge, routine, event in seats:
-        quality = effects.setdefault(("routine", routine), rng.gauss(13, 0.8))
-        leniency = effects.setdefault(("judge", judge), rng.gauss(0, 0.2))
-        rows.append((judge, routine, round(quality + leniency + rng.gauss(0, 0.15), 2), event))
-    return rows
-
-
-# The ten seconds are of processor time, since other tests run beside this one.
-def timed_summary(rows, options):
-    text = "judge,routine,score,event\n" + "".join(",".join(map(str, row)) + "\n" for row in rows)
-    command = [os.environ["PROGRAM"], "--summary", *options, "-"]
-    start = resource.getrusage(resource.RUSAGE_CHILDREN).ru_utime
-    ended = subprocess.run(
-        command, input=text, stdout=subprocess.PIPE, text=True, check=True, timeout=60
-    )
-    seconds = resource.getrusage(resource.RUSAGE_CHILDREN).ru_utime - start
-    assert seconds < 10, f"{len(rows)} scores took {seconds:.0f} s with {options}"
-    return ended.stdout
-
-
-# Returns the summary, which has to be the same with the rows in order and shuffled.
+# Returns the summary, which has to be the same with the rows in order and shuffled, and take
+# under ten seconds each way.
 def summary(rows, options):
-    line = timed_summary(rows, options)
-    assert timed_summary(rng.sample(rows, len(rows)), options) == line
+    line = run(rows, ["--summary", *options], max_seconds=10)
+    assert run(rng.sample(rows, len(rows)), ["--summary", *options], max_seconds=10) == line
     return line
 
 
@@ -49,7 +22,7 @@ def expect_split(rows, options, routines, judges, noise):
 # Each of 200 meets has its own five judges, and three visitors each score one routine at 90 meets.
 season = [(f"{m}.{j}", 100 * m + r, m) for m in range(200) for r in range(100) for j in range(5)]
 visits = [(f"V{v}", 100 * m, m) for v in range(3) for m in range(50 * v, 50 * v + 90)]
-rows = simulate(season + visits)
+rows, _ = simulate(season + visits)
 expect_split(rows, by_event, 91, 6, 3)
 expect_split(rows, [], 91, 6, 3)
 
@@ -59,10 +32,16 @@ def rota(routine_count, per_event):
     return [(j, r, r // per_event) for r in range(routine_count) for j in range(r, r + 4)]
 
 
-expect_split(simulate(rota(4000, 20)), by_event, 91, 6, 3)
-expect_split(simulate(rota(10000, 10000)), [], 91, 6, 3)
+rows, _ = simulate(rota(4000, 20))
+expect_split(rows, by_event, 91, 6, 3)
 
-marks = Path(__file__).with_name("rota_marks.txt").read_text().split()
+rows, simulated = simulate(rota(10000, 10000))
+expect_split(rows, [], 91, 6, 3)
+expect_variances(run(rows), simulated, 0.05)
+
+# This rota's marks are stored. The top of their file says why.
+lines = Path(__file__).with_name("rota_marks.txt").read_text().splitlines()
+marks = [mark for line in lines if not line.startswith("#") for mark in line.split()]
 rows = [(j, r, mark, event) for (j, r, event), mark in zip(rota(600, 3), marks, strict=True)]
 assert summary(rows, by_event) == (
     "Of the variation in 2400 scores within 200 events, "
